@@ -1,0 +1,87 @@
+// The packets that radios and the server exchange, one to a datagram. README.md has their layout.
+import cursor
+import ./checksum
+
+const version: u8 = 1
+const header_size = 15
+const reply_size = 13
+
+pub const max_request_size = header_size + checksum.size
+
+pub type CrewId = u16
+pub type BlockCount = u16 where it >= 1
+
+// Names one file of one crew. It depends only on the file, so a radio that starts again resumes.
+pub data UploadKey { crew: CrewId, digest: u64, block_count: BlockCount }
+pub UploadKey is Ordered
+
+// The reply repeats the tag, so that a radio can tell it from a late reply to an earlier request.
+pub data Request { tag: u16, upload: UploadKey }
+
+pub type Answer = send(block: u16)
+
+pub data Reply { tag: u16, digest: u64, answer: Answer }
+
+pub fn Request.encode(self) -> List<u8> {
+  var header: List<u8> = [version]
+  header.put_be16(@tag)
+  header.put_be16(@upload.crew)
+  header.put_be64(@upload.digest)
+  header.put_be16(@upload.block_count)
+  protect(header)
+}
+
+// Returns none if the datagram isn't a request, or is too damaged to say whose it is.
+pub fn Request.decode(datagram: [u8]) -> Request? {
+  header = try recover(datagram, header_size)
+  read_request(header) catch cursor.Error(_) { panic("a header has all of its fields") }
+}
+
+fn read_request(header: [u8]) -> Request? {
+  var fields = cursor.new(header)
+  if fields.u8() != version { return none }
+  tag = fields.be16()
+  crew = fields.be16()
+  digest = fields.be64()
+  block_count = try BlockCount.of(fields.be16())
+  Request { tag, upload: UploadKey { crew, digest, block_count } }
+}
+
+pub fn Reply.encode(self) -> List<u8> {
+  var bytes = List<u8>()
+  bytes.put_be16(@tag)
+  bytes.put_be64(@digest)
+  match @answer {
+    :send(block) => {
+      bytes.push(0)
+      bytes.put_be16(block)
+    }
+  }
+
+  protect(bytes)
+}
+
+pub fn Reply.decode(datagram: [u8]) -> Reply? {
+  bytes = try recover(datagram, reply_size)
+  read_reply(bytes) catch cursor.Error(_) { panic("a reply has all of its fields") }
+}
+
+fn read_reply(bytes: [u8]) -> Reply? {
+  var fields = cursor.new(bytes)
+  tag = fields.be16()
+  digest = fields.be64()
+  answer: Answer = match fields.u8() {
+    0 => :send(fields.be16())
+    else => return none
+  }
+
+  Reply { tag, digest, answer }
+}
+
+fn protect(message: [u8]) -> List<u8> { checksum.append(message) }
+
+// Returns the message of `size` bytes that was given to `protect`.
+fn recover(packet: [u8], size: Size) -> List<u8>? {
+  if packet.size != size + checksum.size or not checksum.passes(packet) { return none }
+  copy packet[..size]
+}

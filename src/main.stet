@@ -1,0 +1,40 @@
+// parity-server --listen HOST:PORT [--data FOLDER]
+//
+// A UDP server that receives survey files from weak radios. README.md describes its protocol.
+import cli
+import error
+import net
+import serving
+import tasks
+import server/saved_state
+import ./state { database }
+import ./talk
+
+data Options is cli.Cli {
+  listen: net.Address,  // where the radios' packets arrive
+  data: cli.File?,      // the folder for the server's own state (data by default)
+}
+
+fn serve_until_stopped(address: net.Address) {
+  socket = net.listen_udp(address.host, address.port)
+  Console.line("listening on {address}")
+  was_told_to_stop = tasks.cancel_when(
+    () => {
+      talk.serve(socket)
+      tasks.is_canceled()
+    },
+    () => { _ = Signal.wait_for_term() },
+  )
+  if not was_told_to_stop { fail error.other("the socket failed") }
+}
+
+// The exit code is 2 for a bad option, 3 if the data is in use, 4 if it's damaged, and 1 for any
+// other failure.
+fn main() {
+  options = cli.read<Options>("parity-server")
+  data: Path = options.data?.path() else "data"
+  _serving = serving.begin()
+  with saved_state.Store = database.open_in(data) {
+    database.upkeep().run(() => serve_until_stopped(options.listen))
+  }
+}

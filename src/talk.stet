@@ -1,0 +1,42 @@
+// Receives datagrams, and replies to each request once what it changed is on disk.
+import net
+import tasks
+import server/rules
+import /share/wire { Reply, Request }
+import ./state { database }
+
+// Beyond this many, datagrams wait in the socket's buffer, and radios repeat any that are dropped.
+const max_requests_at_once = 256
+
+data Datagram { sender: net.Peer, bytes: List<u8> }
+
+// Returns when it's canceled, or if the socket fails.
+pub fn serve(socket: net.Socket) {
+  tasks.workers<Datagram>(
+    max_tasks: max_requests_at_once,
+    limits: tasks.request_limits,
+    () => next_datagram(socket),
+    datagram => handle_datagram(socket, datagram),
+  )
+}
+
+fn next_datagram(socket: net.Socket) -> tasks.Next<Datagram> {
+  var bytes = List<u8>()
+  match Udp.receive(socket, edit bytes, wire.max_request_size) {
+    :ok(_, sender) => :ok(Datagram { sender, bytes })
+    :refused | :timed_out => :not_yet
+    :closed | :canceled | :malformed => :done
+  }
+}
+
+fn handle_datagram(socket: net.Socket, datagram: Datagram) {
+  request = Request.decode(datagram.bytes) else return
+
+  // A change that fails gets no reply. The radio asks again, as it does when a packet is lost.
+  answer = database.change(rules.no_caller(), (state, _) => state.answer(request)) catch e {
+    return Log.line("couldn't save a packet from crew {request.upload.crew}: {e}")
+  }
+
+  reply = Reply { tag: request.tag, digest: request.upload.digest, answer }
+  _ = Udp.reply(socket, datagram.sender, reply.encode())
+}
