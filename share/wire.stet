@@ -1,12 +1,15 @@
 // The packets that radios and the server exchange, one to a datagram. README.md has their layout.
 import cursor
 import ./checksum
+import ./code
+import ./viterbi
+import ./votes { Votes }
 
 const version: u8 = 1
 const header_size = 15
 const reply_size = 13
 
-pub const max_request_size = header_size + checksum.size
+pub const max_request_size = protected_size(header_size)
 
 pub type CrewId = u16
 pub type BlockCount = u16 where it >= 1
@@ -78,10 +81,17 @@ fn read_reply(bytes: [u8]) -> Reply? {
   Reply { tag, digest, answer }
 }
 
-fn protect(message: [u8]) -> List<u8> { checksum.append(message) }
+// Headers and replies cross the forest too, and a damaged one can't be kept for later, since it
+// doesn't say whose it is. So they're sent with all of their parity.
+fn protect(message: [u8]) -> List<u8> { code.encode(checksum.append(message), code.every_slice) }
+
+fn protected_size(size: Size) -> Size { code.encoded_size(size + checksum.size, code.slice_count) }
 
 // Returns the message of `size` bytes that was given to `protect`.
 fn recover(packet: [u8], size: Size) -> List<u8>? {
-  if packet.size != size + checksum.size or not checksum.passes(packet) { return none }
-  copy packet[..size]
+  if packet.size != protected_size(size) { return none }
+  var votes = Votes.new(size + checksum.size)
+  votes.add(code.every_slice, packet)
+  sealed = viterbi.decode(votes)
+  if checksum.passes(sealed) { copy sealed[..size] } else { none }
 }
