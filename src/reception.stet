@@ -1,0 +1,47 @@
+// The attempts at one block that hasn't been accepted yet.
+import server/store
+import /share/block { Block, Slices }
+import /share/checksum
+import /share/code { Run, slice_count }
+import /share/viterbi
+import /share/votes { Votes }
+
+pub type Reception {
+  pub readonly votes: Votes,
+  pub readonly attempts: Size = 0,
+
+  // How far the radio has got through the slices, counting on when they begin again. A repeat of an
+  // earlier packet casts its votes, but doesn't add to this.
+  pub readonly slices: Size = 0,
+} where votes.bits_per_slice() == block.size + 1
+
+pub Reception is store.Row
+
+pub fn Reception.new() -> Reception {
+  claim result.attempts == 0 and result.slices == 0
+  claim every tally in result.votes.tallies { tally == 0 }
+
+  Reception { votes: Votes.new(block.size) }
+}
+
+// Adds what was heard to all that came before, and returns the block if it now decodes.
+pub fn Reception.attempt(edit self, heard: Slices) -> Block? {
+  claim votes.combines(@votes.tallies, old @votes.tallies, heard.run, heard.bits)
+  claim (result is not none) == checksum.passes(viterbi.decode(@votes))
+  claim if result is some(accepted) { accepted.bytes == viterbi.decode(@votes) }
+  claim @attempts == old @attempts + 1
+
+  @votes.add(heard.run, heard.bits)
+  @attempts += 1
+  if heard.run.first == @slices % slice_count { @slices += heard.run.count }
+  Block.check(viterbi.decode(@votes))
+}
+
+// The slices to ask for after a failed attempt. Asking for one at a time would waste none, but each
+// request costs nearly three slices of header and reply, so the steps grow for a stubborn block.
+pub fn Reception.more(self) -> Run {
+  claim result.first == @slices % slice_count
+  claim result.count == 1 or 8 * result.count <= @slices
+
+  Run { first: @slices % slice_count, count: (@slices / 8).clamp(1, slice_count) }
+}
