@@ -1,15 +1,16 @@
 // The packets that radios and the server exchange, one to a datagram. README.md has their layout.
 import cursor
+import ./block { Slices }
 import ./checksum
-import ./code
+import ./code { Run, SliceCount, SliceNumber }
 import ./viterbi
 import ./votes { Votes }
 
 const version: u8 = 1
-const header_size = 15
-const reply_size = 13
+const header_size = 19
+const reply_size = 15
 
-pub const max_request_size = protected_size(header_size)
+pub const max_request_size = protected_size(header_size) + block.encoded_size(code.slice_count)
 
 pub type CrewId = u16
 pub type BlockCount = u16 where it >= 1
@@ -18,10 +19,14 @@ pub type BlockCount = u16 where it >= 1
 pub data UploadKey { crew: CrewId, digest: u64, block_count: BlockCount }
 pub UploadKey is Ordered
 
-// The reply repeats the tag, so that a radio can tell it from a late reply to an earlier request.
-pub data Request { tag: u16, upload: UploadKey }
+pub data Parity { block: u16, slices: Slices }
 
-pub type Answer = send(block: u16)
+// A request with no parity only asks what to send, which is how an upload begins or resumes. The
+// reply repeats the tag, so that a radio can tell it from a late reply to an earlier request.
+pub data Request { tag: u16, upload: UploadKey, parity: Parity? = none }
+
+// An answer says what the server wants now, so it's safe to repeat any request.
+pub type Answer = send(block: u16, run: Run) | received
 
 pub data Reply { tag: u16, digest: u64, answer: Answer }
 
@@ -31,23 +36,33 @@ pub fn Request.encode(self) -> List<u8> {
   header.put_be16(@upload.crew)
   header.put_be64(@upload.digest)
   header.put_be16(@upload.block_count)
-  protect(header)
+  parity = @parity else return protect(header + [0, 0, 0, 0])
+  put_run(edit header, parity.block, parity.slices.run)
+  protect(header) + parity.slices.bits
 }
 
 // Returns none if the datagram isn't a request, or is too damaged to say whose it is.
 pub fn Request.decode(datagram: [u8]) -> Request? {
-  header = try recover(datagram, header_size)
-  read_request(header) catch cursor.Error(_) { panic("a header has all of its fields") }
+  header_end = protected_size(header_size)
+  header = try recover(datagram.first_items(header_end), header_size)
+  read_request(header, datagram[header_end..]) catch cursor.Error(_) {
+    panic("a header has all of its fields")
+  }
 }
 
-fn read_request(header: [u8]) -> Request? {
+fn read_request(header: [u8], body: [u8]) -> Request? {
   var fields = cursor.new(header)
   if fields.u8() != version { return none }
   tag = fields.be16()
   crew = fields.be16()
   digest = fields.be64()
   block_count = try BlockCount.of(fields.be16())
-  Request { tag, upload: UploadKey { crew, digest, block_count } }
+  upload = UploadKey { crew, digest, block_count }
+  if body.is_empty() and fields.rest == [0, 0, 0, 0] { return Request { tag, upload } }
+
+  (number, run) = try read_run(edit fields)
+  if number >= block_count or body.size != block.encoded_size(run.count) { return none }
+  Request { tag, upload, parity: Parity { block: number, slices: Slices { run, bits: copy body } } }
 }
 
 pub fn Reply.encode(self) -> List<u8> {
@@ -55,10 +70,11 @@ pub fn Reply.encode(self) -> List<u8> {
   bytes.put_be16(@tag)
   bytes.put_be64(@digest)
   match @answer {
-    :send(block) => {
+    :send(number, run) => {
       bytes.push(0)
-      bytes.put_be16(block)
+      put_run(edit bytes, number, run)
     }
+    :received => bytes.extend([1, 0, 0, 0, 0])
   }
 
   protect(bytes)
@@ -74,11 +90,27 @@ fn read_reply(bytes: [u8]) -> Reply? {
   tag = fields.be16()
   digest = fields.be64()
   answer: Answer = match fields.u8() {
-    0 => :send(fields.be16())
+    0 => {
+      (number, run) = try read_run(edit fields)
+      :send(number, run)
+    }
+    1 => :received
     else => return none
   }
 
   Reply { tag, digest, answer }
+}
+
+fn put_run(edit bytes: List<u8>, block_number: u16, run: Run) {
+  bytes.put_be16(block_number)
+  bytes.extend([u8(run.first), u8(run.count)])
+}
+
+fn read_run(edit fields: cursor.Cursor) -> (u16, Run)? {
+  block_number = fields.be16()
+  first = try SliceNumber.of(fields.u8())
+  count = try SliceCount.of(fields.u8())
+  (block_number, Run { first, count })
 }
 
 // Headers and replies cross the forest too, and a damaged one can't be kept for later, since it

@@ -1,8 +1,36 @@
 import random
 import ./forest
 
-test "a request reads back as it was written" (request: Request) {
+fn with_parity(upload: UploadKey, number: u16, run: Run) -> Request {
+  slices = Slices { run, bits: List.filled_by(block.encoded_size(run.count), i => u8.wrap(i)) }
+  Request { tag: 1, upload, parity: Parity { block: number, slices } }
+}
+
+test "a request reads back as it was written, and is larger than any reply" (
+  tag: u16,
+  upload: UploadKey,
+  number: u16,
+  run: Run,
+) {
+  request = each(Request { tag, upload }, with_parity(upload, number % upload.block_count, run))
   expect Request.decode(request.encode()) == request
+  expect protected_size(reply_size) < request.encode().size <= max_request_size
+}
+
+test "parity is dropped if it's the wrong size, or for a block that the file doesn't have" (
+  upload: UploadKey,
+  run: Run,
+) {
+  packet = with_parity(upload, 0, run).encode()
+  expect Request.decode(packet[..packet.size - 1]) is none
+  expect Request.decode(packet + [0]) is none
+  expect Request.decode(packet[..protected_size(header_size)]) is none
+  expect Request.decode(with_parity(upload, upload.block_count, run).encode()) is none
+}
+
+test "a header with any fields at all is read without a panic" (fields: [u8; 18], body: List<u8>) {
+  packet = protect(concat([[version], fields])) + body
+  if Request.decode(packet) is some(request) { expect request.encode() == packet }
 }
 
 test "a reply reads back as it was written, and is never taken for a request" (reply: Reply) {

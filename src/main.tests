@@ -1,6 +1,11 @@
 // These tests run the real main on a simulated network, disk and clock.
-import server/scenarios { checkpoint, send_sigterm, stored_rows, udp_connect_to, write_bytes }
-import /share/wire { Answer, Reply, Request, UploadKey }
+import tasks
+import server/scenarios {
+  checkpoint, power_loss, start, send_sigterm, stored_rows, udp_connect_to, write_bytes,
+}
+import /share/block { Block }
+import /share/code { Run }
+import /share/wire { Answer, Parity, Reply, Request, UploadKey }
 
 with scenarios
 
@@ -14,8 +19,9 @@ fn exchange(radio: Str, datagram: [u8]) -> List<u8> {
   write_bytes(radio, datagram, 1s).bytes()
 }
 
+// Requests with different tags come from different ports, so they can be made at once.
 fn ask(request: Request) -> Answer? {
-  reply = try Reply.decode(exchange("crew-{request.upload.crew}", request.encode()))
+  reply = try Reply.decode(exchange("radio-{request.tag}", request.encode()))
   expect reply.tag == request.tag and reply.digest == request.upload.digest
   reply.answer
 }
@@ -24,9 +30,44 @@ const upload = UploadKey { crew: 7, digest: 99, block_count: 2 }
 
 test "an offer begins one upload, however often it's repeated" {
   with_server(() => {
-    expect ask(Request { tag: 1, upload }) == :send(0)
-    expect ask(Request { tag: 2, upload }) == :send(0)
+    expect ask(Request { tag: 1, upload }) == :send(0, Run { first: 0, count: 12 })
+    expect ask(Request { tag: 2, upload }) == :send(0, Run { first: 0, count: 12 })
     expect stored_rows("uploads").size == 1
+  })
+}
+
+fn send_slices(number: u16, first: code.SliceNumber, count: code.SliceCount) -> Answer? {
+  sent = Block.seal(List.filled_by(block.payload_size, i => u8.wrap(i * i + number)))
+  parity = Parity { block: number, slices: sent.slices(Run { first, count }) }
+  ask(Request { tag: u16(first), upload, parity })
+}
+
+// Fewer than eight slices hold fewer bits than a block has, so these can't decode alone.
+test "parity from before a power failure is combined with what comes after" {
+  with_server(() => {
+    expect send_slices(0, 0, 6) == :send(0, Run { first: 6, count: 1 })
+    power_loss()
+    start([])
+    expect ask(Request { tag: 2, upload }) == :send(0, Run { first: 6, count: 1 })
+    expect send_slices(0, 6, 3) is some(:send(1, _))
+    expect send_slices(1, 0, 9) == :received
+  })
+}
+
+test "parity for another block doesn't disturb the one that's wanted" {
+  with_server(() => {
+    expect send_slices(1, 0, 24) is some(:send(0, Run { first: 0, .. }))
+    expect send_slices(0, 0, 9) is some(:send(1, _))
+    expect send_slices(1, 0, 6) == :send(1, Run { first: 6, count: 1 })
+    expect send_slices(0, 0, 24) == :send(1, Run { first: 6, count: 1 })
+    expect send_slices(1, 6, 3) == :received
+  })
+}
+
+test "packets for one block that arrive at once are all used" {
+  with_server(() => {
+    _ = simulate(only: [], () => tasks.map_index(3, i => send_slices(0, 3 * i, 3)))
+    expect ask(Request { tag: 2, upload }) is some(:send(1, _))
   })
 }
 
