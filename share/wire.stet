@@ -26,7 +26,13 @@ pub data Parity { block: u16, slices: Slices }
 pub data Request { tag: u16, upload: UploadKey, parity: Parity? = none }
 
 // An answer says what the server wants now, so it's safe to repeat any request.
-pub type Answer = send(block: u16, run: Run) | received
+pub type Answer = send(block: u16, run: Run) | received | refused(Refusal)
+
+pub table Refusal | number: u8 | message: Str {
+  too_large       | 2          | "the file is too large"
+  bad_file        | 3          | "the file's name isn't allowed, or it's packed wrongly"
+  damaged         | 4          | "the blocks didn't match the file's digest, so it has to be sent again"
+}
 
 pub data Reply { tag: u16, digest: u64, answer: Answer }
 
@@ -75,6 +81,7 @@ pub fn Reply.encode(self) -> List<u8> {
       put_run(edit bytes, number, run)
     }
     :received => bytes.extend([1, 0, 0, 0, 0])
+    :refused(refusal) => bytes.extend([refusal.number, 0, 0, 0, 0])
   }
 
   protect(bytes)
@@ -89,13 +96,14 @@ fn read_reply(bytes: [u8]) -> Reply? {
   var fields = cursor.new(bytes)
   tag = fields.be16()
   digest = fields.be64()
-  answer: Answer = match fields.u8() {
+  kind = fields.u8()
+  answer: Answer = match kind {
     0 => {
       (number, run) = try read_run(edit fields)
       :send(number, run)
     }
     1 => :received
-    else => return none
+    else => :refused(try Refusal.all.first_where(refusal => refusal.number == kind))
   }
 
   Reply { tag, digest, answer }

@@ -3,9 +3,10 @@ import tasks
 import server/scenarios {
   checkpoint, power_loss, start, send_sigterm, stored_rows, udp_connect_to, write_bytes,
 }
-import /share/block { Block }
 import /share/code { Run }
-import /share/wire { Answer, Parity, Reply, Request, UploadKey }
+import /share/survey { Survey }
+import /share/transfer { Transfer }
+import /share/wire { Answer, Reply, Request }
 
 with scenarios
 
@@ -26,7 +27,10 @@ fn ask(request: Request) -> Answer? {
   reply.answer
 }
 
-const upload = UploadKey { crew: 7, digest: 99, block_count: 2 }
+// This takes two blocks.
+const plot = Survey { name: "plot.csv", contents: copy "oak,41,18.5\n".repeat(40).bytes }
+const plot_transfer = Transfer(7, plot)
+const upload = plot_transfer.key
 
 test "an offer begins one upload, however often it's repeated" {
   with_server(() => {
@@ -37,8 +41,7 @@ test "an offer begins one upload, however often it's repeated" {
 }
 
 fn send_slices(number: u16, first: code.SliceNumber, count: code.SliceCount) -> Answer? {
-  sent = Block.seal(List.filled_by(block.payload_size, i => u8.wrap(i * i + number)))
-  parity = Parity { block: number, slices: sent.slices(Run { first, count }) }
+  parity = plot_transfer.parity(number, Run { first, count })
   ask(Request { tag: u16(first), upload, parity })
 }
 

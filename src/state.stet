@@ -3,6 +3,7 @@ import server/saved_state
 import server/store
 import /share/block { Block, Slices }
 import /share/code { Run }
+import /share/survey { Survey }
 import /share/wire { Answer, Request, UploadKey }
 import ./reception { Reception }
 
@@ -11,12 +12,21 @@ const first_slices = 12
 // A file that's on its way. Its blocks are accepted in order.
 data Upload { next_block: u16 = 0 }
 
+data Receipt { received_at: Moment }
+
 pub type State {
   uploads: store.Table<UploadKey, Upload> = store.Table(),
   blocks: store.Table<(UploadKey, u16), Block> = store.Table(),
 
   // An upload's next block, once some of it has been heard.
   receptions: store.Table<UploadKey, Reception> = store.Table(),
+
+  // Finished files that have yet to be delivered.
+  pub readonly outbox: store.Table<UploadKey, Survey> = store.Table(),
+
+  // These are kept for good, so that a radio that missed the last reply doesn't send its file
+  // again.
+  receipts: store.Table<UploadKey, Receipt> = store.Table(),
 }
 
 pub State is store.Tables
@@ -28,8 +38,10 @@ pub State is saved_state.Stored {
 }
 
 // Takes in a request, and returns what the radio should do next.
-pub fn State.answer(edit self, request: Request) -> Answer {
+pub fn State.answer(edit self, request: Request, now: Moment) -> Answer {
   key = request.upload
+  if @receipts.has(key) { return :received }
+  if key.block_count > survey.max_blocks { return :refused(:too_large) }
   if not @uploads.has(key) { @uploads.insert(key, Upload {}) }
 
   // Parity for any other block is a late copy, or else it wasn't asked for.
@@ -37,7 +49,7 @@ pub fn State.answer(edit self, request: Request) -> Answer {
     if @attempt(key, parity.slices) is some(decoded) { @accept(key, decoded) }
   }
 
-  if @next_block(key) == key.block_count { return :received }
+  if @next_block(key) == key.block_count { return @finish(key, now) }
   :send(@next_block(key), @wanted_slices(key))
 }
 
@@ -61,4 +73,24 @@ fn State.accept(edit self, key: UploadKey, take decoded: Block) {
   @blocks.insert((key, number), decoded)
   @uploads.put(key, Upload { next_block: number + 1 })
   @receptions.remove(key)
+}
+
+// Ends an upload that has all of its blocks.
+fn State.finish(edit self, key: UploadKey, now: Moment) -> Answer {
+  var packed = List<u8>()
+  for row in @blocks.all().under(key) { packed.extend(row.value().payload()) }
+
+  @forget(key)
+  if survey.digest(packed) != key.digest { return :refused(:damaged) }
+  file = Survey.unpack(packed) else return :refused(:bad_file)
+  @outbox.put(key, file)
+  @receipts.put(key, Receipt { received_at: now })
+  :received
+}
+
+fn State.forget(edit self, key: UploadKey) {
+  for number in 0..@next_block(key) { @blocks.remove((key, number)) }
+
+  @receptions.remove(key)
+  @uploads.remove(key)
 }

@@ -33,7 +33,10 @@ fn handle_datagram(socket: net.Socket, datagram: Datagram) {
   request = Request.decode(datagram.bytes) else return
 
   // A change that fails gets no reply. The radio asks again, as it does when a packet is lost.
-  answer = database.change(rules.no_caller(), (state, _) => state.answer(request)) catch e {
+  answer = database.change(
+    rules.no_caller(),
+    (state, tx) => state.answer(request, tx.now),
+  ) catch e {
     return Log.line("couldn't save a packet from crew {request.upload.crew}: {e}")
   }
 
