@@ -1,21 +1,25 @@
-// parity-server --listen HOST:PORT [--data FOLDER]
+// parity-server --listen HOST:PORT --out FOLDER [--data FOLDER]
 //
 // A UDP server that receives survey files from weak radios. README.md describes its protocol.
 import cli
 import error
+import io
 import net
 import serving
 import tasks
 import server/saved_state
+import ./courier
 import ./state { database }
 import ./talk
 
 data Options is cli.Cli {
   listen: net.Address,  // where the radios' packets arrive
+  out: cli.File,        // the folder that finished files are delivered to
   data: cli.File?,      // the folder for the server's own state (data by default)
 }
 
-fn serve_until_stopped(address: net.Address) {
+fn serve_until_stopped(address: net.Address, out: Path) {
+  io.make_folders(out)
   socket = net.listen_udp(address.host, address.port)
   Console.line("listening on {address}")
   was_told_to_stop = tasks.cancel_when(
@@ -23,7 +27,7 @@ fn serve_until_stopped(address: net.Address) {
       talk.serve(socket)
       tasks.is_canceled()
     },
-    () => { _ = Signal.wait_for_term() },
+    () => tasks.cancel_when(() => { _ = Signal.wait_for_term() }, () => courier.run(out)),
   )
   if not was_told_to_stop { fail error.other("the socket failed") }
 }
@@ -33,8 +37,9 @@ fn serve_until_stopped(address: net.Address) {
 fn main() {
   options = cli.read<Options>("parity-server")
   data: Path = options.data?.path() else "data"
+  out = options.out.path()
   _serving = serving.begin()
   with saved_state.Store = database.open_in(data) {
-    database.upkeep().run(() => serve_until_stopped(options.listen))
+    database.upkeep().run(() => serve_until_stopped(options.listen, out))
   }
 }

@@ -1,17 +1,18 @@
 // These tests run the real main on a simulated network, disk and clock.
 import tasks
 import server/scenarios {
-  checkpoint, power_loss, start, send_sigterm, stored_rows, udp_connect_to, write_bytes,
+  checkpoint, becomes_true, main_host, read_file_bytes, set_disk_fault, wait, power_loss, start,
+  send_sigterm, stored_rows, udp_connect_to, write_bytes, write_file,
 }
 import /share/code { Run }
 import /share/survey { Survey }
 import /share/transfer { Transfer }
-import /share/wire { Answer, Reply, Request }
+import /share/wire { CrewId, Answer, Reply, Request }
 
 with scenarios
 
 fn with_server(scene: fn()) {
-  scenarios.run(main, settings: ["--listen", "127.0.0.1:8090"], scene)
+  scenarios.run(main, settings: ["--listen", "127.0.0.1:8090", "--out", "surveys"], scene)
 }
 
 // Sends a datagram from the named radio, and returns the one that comes back, if any.
@@ -71,6 +72,71 @@ test "packets for one block that arrive at once are all used" {
   with_server(() => {
     _ = simulate(only: [], () => tasks.map_index(3, i => send_slices(0, 3 * i, 3)))
     expect ask(Request { tag: 2, upload }) is some(:send(1, _))
+  })
+}
+
+// Sends what's asked for, undamaged. Returns the last answer, or none if a reply didn't come.
+fn send_file(crew: CrewId, file: Survey) -> Answer? {
+  sent = Transfer(crew, file)
+  var answer = ask(Request { tag: crew, upload: sent.key })
+  while answer is some(:send(number, run)) {
+    answer = ask(Request { tag: crew, upload: sent.key, parity: sent.parity(number, run) })
+  }
+
+  answer
+}
+
+fn csv_path(crew: CrewId, file: Survey) -> Text {
+  "surveys/crew-{crew}/{file.name.trim_suffix(".csv")}.{survey.digest(file.pack()).hex(16)}.csv"
+}
+
+// Delivery follows the last reply, so this allows it a moment.
+fn is_delivered(crew: CrewId, file: Survey) -> Bool {
+  becomes_true(1s, () => read_file_bytes(csv_path(crew, file)) == file.contents)
+}
+
+test "each version of a file is delivered to its crew's folder" {
+  with_server(() => {
+    emptied = Survey { name: plot.name, contents: [] }
+    expect send_file(7, plot) == :received and send_file(7, emptied) == :received
+    expect is_delivered(7, plot) and is_delivered(7, emptied)
+    expect not is_delivered(8, plot) and stored_rows("outbox").is_empty()
+  })
+}
+
+test "a file that can't be delivered waits, and doesn't hold up the others" {
+  with_server(() => {
+    write_file("surveys/crew-7", "This is in the way of crew 7's folder.")
+    since = checkpoint()
+    expect send_file(7, plot) == :received and send_file(8, plot) == :received
+    expect is_delivered(8, plot) and since.was_logged("couldn't deliver a file from crew 7")
+
+    main_host().edit_disk(disk => { _ = disk.files.swap_remove("surveys/crew-7") })
+    wait(1m)
+    expect is_delivered(7, plot)
+  })
+}
+
+test "parity that can't be saved isn't answered" {
+  with_server(() => {
+    set_disk_fault(:full)
+    expect send_slices(0, 0, 9) is none
+    set_disk_fault(:ok)
+    expect becomes_true(1m, () => send_file(7, plot) == :received)
+    expect is_delivered(7, plot)
+  })
+}
+
+test "whatever fails, a file that was acknowledged is delivered, and no part of one is" {
+  with_server(() => {
+    expect send_slices(0, 0, 9) is some(:send(1, _))
+    answer = simulate(() => send_slices(1, 0, 9))
+    power_loss()
+    expect read_file_bytes(csv_path(7, plot)) is none or is_delivered(7, plot)
+
+    start([])
+    if answer != :received { expect send_file(7, plot) == :received }
+    expect is_delivered(7, plot)
   })
 }
 

@@ -94,3 +94,7 @@ fn State.forget(edit self, key: UploadKey) {
   @receptions.remove(key)
   @uploads.remove(key)
 }
+
+pub fn State.received_count(self) -> Size { @receipts.size() }
+
+pub fn State.mark_delivered(edit self, key: UploadKey) { @outbox.remove(key) }

@@ -3,6 +3,7 @@ import net
 import tasks
 import server/rules
 import /share/wire { Reply, Request }
+import ./courier
 import ./state { database }
 
 // Beyond this many, datagrams wait in the socket's buffer, and radios repeat any that are dropped.
@@ -40,6 +41,7 @@ fn handle_datagram(socket: net.Socket, datagram: Datagram) {
     return Log.line("couldn't save a packet from crew {request.upload.crew}: {e}")
   }
 
+  if answer is :received { courier.file_received.wake_all() }
   reply = Reply { tag: request.tag, digest: request.upload.digest, answer }
   _ = Udp.reply(socket, datagram.sender, reply.encode())
 }
