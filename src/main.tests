@@ -58,6 +58,16 @@ test "parity from before a power failure is combined with what comes after" {
   })
 }
 
+test "a crew's start outlasts a restart" {
+  with_server(() => {
+    expect send_slices(0, 0, 6) is some(:send(0, _))
+    expect send_slices(0, 6, 14) == :send(1, Run { first: 0, count: 16 })
+    power_loss()
+    start([])
+    expect ask(Request { tag: 2, upload }) == :send(1, Run { first: 0, count: 16 })
+  })
+}
+
 test "parity for another block doesn't disturb the one that's wanted" {
   with_server(() => {
     expect send_slices(1, 0, 24) is some(:send(0, Run { first: 0, .. }))

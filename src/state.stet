@@ -4,10 +4,9 @@ import server/store
 import /share/block { Block, Slices }
 import /share/code { Run }
 import /share/survey { Survey }
-import /share/wire { Answer, Request, UploadKey }
+import /share/wire { Answer, CrewId, Request, UploadKey }
+import ./learning { Start }
 import ./reception { Reception }
-
-const first_slices = 12
 
 // A file that's on its way. Its blocks are accepted in order.
 data Upload { next_block: u16 = 0 }
@@ -15,6 +14,7 @@ data Upload { next_block: u16 = 0 }
 data Receipt { received_at: Moment }
 
 pub type State {
+  starts: store.Table<CrewId, Start> = store.Table(),
   uploads: store.Table<UploadKey, Upload> = store.Table(),
   blocks: store.Table<(UploadKey, u16), Block> = store.Table(),
 
@@ -58,8 +58,10 @@ fn State.next_block(self, key: UploadKey) -> u16 {
 }
 
 fn State.wanted_slices(self, key: UploadKey) -> Run {
-  @receptions.get(key)?.more() else Run { first: 0, count: first_slices }
+  @receptions.get(key)?.more() else Run { first: 0, count: @start_of(key.crew).slices }
 }
+
+fn State.start_of(self, crew: CrewId) -> Start { @starts.get(crew) else Start.new() }
 
 fn State.attempt(edit self, key: UploadKey, heard: Slices) -> Block? {
   var reception = @receptions.get(key) else Reception.new()
@@ -69,6 +71,11 @@ fn State.attempt(edit self, key: UploadKey, heard: Slices) -> Block? {
 }
 
 fn State.accept(edit self, key: UploadKey, take decoded: Block) {
+  reception = @receptions.get(key) else panic("a block is decoded from its reception")
+  var start = @start_of(key.crew)
+  start.learn(reception.attempts, reception.slices)
+  @starts.put(key.crew, start)
+
   number = @next_block(key)
   @blocks.insert((key, number), decoded)
   @uploads.put(key, Upload { next_block: number + 1 })

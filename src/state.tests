@@ -1,4 +1,7 @@
+import random
+import /share/forest { Noise }
 import /share/transfer { Transfer }
+import /share/wire { Parity }
 
 const today = Moment.from_ms(1_800_000_000_000)
 
@@ -67,4 +70,56 @@ test "a file with too many blocks is refused before any is sent" {
   expect state.offer(UploadKey { ..largest, block_count: 11_069 }) == :refused(:too_large)
   expect state.has_no_uploads()
   expect state.offer(largest) is :send(0, _)
+}
+
+// What a radio saw of one block.
+data Sent { start: Int, total: Int = 0, packets: Int = 0 }
+
+// Sends a file through the forest, where only the parity is damaged.
+fn State.upload_in_noise(
+  edit self,
+  crew: CrewId,
+  file: Survey,
+  noise: Noise,
+  seed: Int = 1,
+) -> List<Sent> {
+  sent = Transfer(crew, file)
+  var rng = random.new(seed), blocks = List<Sent>(), answer = @offer(sent.key)
+  while answer is :send(number, run) {
+    if number == blocks.size { blocks.push(Sent { start: run.count }) }
+    blocks[number].total += run.count
+    blocks[number].packets += 1
+
+    clean = sent.parity(number, run) else panic("the file has that block")
+    slices = Slices { run, bits: forest.garble(clean.slices.bits, noise, edit rng) }
+    parity = Parity { block: number, slices }
+    answer = @answer(Request { tag: 0, upload: sent.key, parity }, today)
+  }
+
+  expect answer == :received and @outbox.get(sent.key) == file
+  blocks
+}
+
+test "each crew's start settles where its own forest needs it" {
+  var state = State {}
+  deep = state.upload_in_noise(1, file_of(30), 0.05)[10..]
+  clearing = state.upload_in_noise(2, file_of(30), 0.0005)[10..]
+  expect deep.all(sent => 16 <= sent.start <= 21) and clearing.all(sent => 9 <= sent.start <= 10)
+  expect deep.count(sent => sent.packets == 1) >= 12
+
+  // What was learned carries over to the next file, and is unlearned in the open.
+  next = state.upload_in_noise(1, file_of(20, name: "next.csv"), 0.0)
+  expect next[0].start >= 16 and next[19].start == 9
+}
+
+test "as the forest changes, a block that decodes at once is never followed by a larger start" {
+  var state = State {}, blocks = List<Sent>()
+  for i, noise in [0.03, 0.0, 0.09, 0.002, 0.06, 0.01] {
+    blocks.append(state.upload_in_noise(1, file_of(7, name: "plot-{i}"), noise, seed: i))
+  }
+
+  expect blocks.any(sent => sent.packets == 1) and blocks.any(sent => sent.packets > 1)
+  for i in 1..blocks.size {
+    if blocks[i - 1].packets == 1 { expect blocks[i].start <= blocks[i - 1].start }
+  }
 }
