@@ -32,6 +32,7 @@ pub table Refusal | number: u8 | message: Str {
   too_large       | 2          | "the file is too large"
   bad_file        | 3          | "the file's name isn't allowed, or it's packed wrongly"
   damaged         | 4          | "the blocks didn't match the file's digest, so it has to be sent again"
+  no_room         | 5          | "too many uploads are unfinished, so try again later"
 }
 
 pub data Reply { tag: u16, digest: u64, answer: Answer }

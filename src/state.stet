@@ -8,8 +8,14 @@ import /share/wire { Answer, CrewId, Request, UploadKey }
 import ./learning { Start }
 import ./reception { Reception }
 
+const max_uploads = 2_000
+const max_uploads_per_crew = 100
+
+// After this long with no parity, an upload may lose its place to a new one.
+const abandoned_after = 24h * 30
+
 // A file that's on its way. Its blocks are accepted in order.
-data Upload { next_block: u16 = 0 }
+data Upload { next_block: u16 = 0, last_heard: Moment }
 
 data Receipt { received_at: Moment }
 
@@ -42,15 +48,33 @@ pub fn State.answer(edit self, request: Request, now: Moment) -> Answer {
   key = request.upload
   if @receipts.has(key) { return :received }
   if key.block_count > survey.max_blocks { return :refused(:too_large) }
-  if not @uploads.has(key) { @uploads.insert(key, Upload {}) }
+  if not @uploads.has(key) {
+    if not @make_room(key.crew, now) { return :refused(:no_room) }
+    @uploads.insert(key, Upload { last_heard: now })
+  }
 
   // Parity for any other block is a late copy, or else it wasn't asked for.
   if request.parity is some(parity) and parity.block == @next_block(key) {
+    _ = @uploads.update(key, upload => { upload.last_heard = now })
     if @attempt(key, parity.slices) is some(decoded) { @accept(key, decoded) }
   }
 
   if @next_block(key) == key.block_count { return @finish(key, now) }
   :send(@next_block(key), @wanted_slices(key))
+}
+
+// Returns whether the crew can begin another upload. Nothing is forgotten while there's room, so a
+// crew can come back to its parity after any length of time.
+fn State.make_room(edit self, crew: CrewId, now: Moment) -> Bool {
+  everyone = @uploads.all().to_list()
+  own = everyone.filter(((key, _)) => key.crew == crew)
+  if own.size < max_uploads_per_crew and everyone.size < max_uploads { return true }
+
+  rivals = if own.size >= max_uploads_per_crew { own } else { everyone }
+  (key, quietest) = rivals.min_by(((_, upload)) => upload.last_heard) else panic("it's full")
+  if now - quietest.last_heard < abandoned_after { return false }
+  @forget(key)
+  true
 }
 
 fn State.next_block(self, key: UploadKey) -> u16 {
@@ -78,7 +102,7 @@ fn State.accept(edit self, key: UploadKey, take decoded: Block) {
 
   number = @next_block(key)
   @blocks.insert((key, number), decoded)
-  @uploads.put(key, Upload { next_block: number + 1 })
+  _ = @uploads.update(key, upload => { upload.next_block += 1 })
   @receptions.remove(key)
 }
 
