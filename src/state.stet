@@ -4,6 +4,7 @@ import server/store
 import /share/block { Block, Slices }
 import /share/code { Run }
 import /share/survey { Survey }
+import /share/votes
 import /share/wire { Answer, CrewId, Request, UploadKey }
 import ./learning { Start }
 import ./reception { Reception }
@@ -45,6 +46,34 @@ pub State is saved_state.Stored {
 
 // Takes in a request, and returns what the radio should do next.
 pub fn State.answer(edit self, request: Request, now: Moment) -> Answer {
+  // A block that hasn't been tried is asked for with the crew's start.
+  claim if result is :send(_, run) and @receptions.row(request.upload) is none {
+    run.first == 0 and run.count == start_slices(self, request.upload.crew)
+  }
+
+  // A crew's start rises only with a packet of its own, for a block that has already failed.
+  claim every crew: CrewId {
+    if start_slices(self, crew) > start_slices(old self, crew) {
+      crew == request.upload.crew and (old self).receptions.row(request.upload) is not none
+    }
+  }
+
+  // While the server goes on asking for a block, it keeps the parity that it had, and adds the new.
+  claim if result is :send(number, _) and is_wanted(old self, request.upload, number) {
+    if request.parity is some(parity) and parity.block == number {
+      has_added(self, old self, request.upload, parity.slices)
+    } else {
+      identical(@receptions.row(request.upload), (old self).receptions.row(request.upload))
+    }
+  }
+
+  // No request touches another upload's parity, unless that upload was abandoned.
+  claim every other: UploadKey {
+    if other != request.upload and not is_abandoned(old self, other, now) {
+      identical(@receptions.row(other), (old self).receptions.row(other))
+    }
+  }
+
   key = request.upload
   if @receipts.has(key) { return :received }
   if key.block_count > survey.max_blocks { return :refused(:too_large) }
@@ -129,3 +158,21 @@ fn State.forget(edit self, key: UploadKey) {
 pub fn State.received_count(self) -> Size { @receipts.size() }
 
 pub fn State.mark_delivered(edit self, key: UploadKey) { @outbox.remove(key) }
+
+// ## The terms of the claims
+
+spec fn start_slices(state: State, crew: CrewId) -> Int { state.starts.row(crew)?.slices else 12 }
+
+spec fn is_wanted(state: State, key: UploadKey, number: u16) -> Bool {
+  state.uploads.row(key) is some(upload) and upload.next_block == number
+}
+
+spec fn is_abandoned(state: State, key: UploadKey, now: Moment) -> Bool {
+  state.uploads.row(key) is some(upload) and now - upload.last_heard >= 24h * 30
+}
+
+spec fn has_added(after: State, before: State, key: UploadKey, heard: Slices) -> Bool {
+  tallies = after.receptions.row(key)?.votes.tallies else return false
+  earlier = before.receptions.row(key)?.votes.tallies else List.filled(tallies.size, i32(0))
+  votes.combines(tallies, earlier, heard.run, heard.bits)
+}
