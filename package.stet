@@ -5,3 +5,7 @@ limits src/main.stet
   may listen on $--listen
   may read $BACKUP_SENT
   may edit $--data, data, $--out
+
+limits src/radio/main.stet
+  may connect to $--to
+  may read args

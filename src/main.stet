@@ -34,7 +34,7 @@ fn serve_until_stopped(address: net.Address, out: Path) {
 
 // The exit code is 2 for a bad option, 3 if the data is in use, 4 if it's damaged, and 1 for any
 // other failure.
-fn main() {
+pub fn main() {
   options = cli.read<Options>("parity-server")
   data: Path = options.data?.path() else "data"
   out = options.out.path()

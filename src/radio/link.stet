@@ -1,0 +1,71 @@
+// A radio's side of the protocol, which is to send whatever the server last asked for.
+import error
+import net
+import random
+import tasks
+import /share/forest { Noise }
+import /share/transfer { Transfer }
+import /share/wire { Answer, Reply, Request }
+
+// The radio gives up after this many requests in a row that get it no further.
+const max_stalls = 60
+
+pub data Link { socket: net.Socket, noise: Noise, rng: random.Rng, wait: Duration }
+
+pub type Report { packets: Int = 0, slices: Int = 0, starts: List<Int> = [], block: u16? = none }
+
+pub fn Link.upload(edit self, sent: Transfer) -> Report {
+  var request = Request { tag: 0, upload: sent.key }, report = Report {}
+  var latest: Answer? = none, stalls = 0
+  while stalls < max_stalls {
+    report.count(request)
+    answer = @exchange(request)
+    stalls = if answer is none or answer == latest { stalls + 1 } else { 0 }
+    latest = answer else latest
+
+    request.tag +%= 1
+    request.parity = match answer {
+      // If only the reply was lost, the parity needn't be sent again. So ask first.
+      none => none
+      some(:send(number, run)) => sent.parity(number, run)
+        else fail error.other("the server asked for a block that the file doesn't have")
+      some(:received) => return report
+      some(:refused(refusal)) => fail error.other("the server refused: {refusal.message}")
+    }
+  }
+
+  fail error.other("nothing is getting through, so try again later to resume")
+}
+
+// Returns none if no reply to this request could be read in time.
+fn Link.exchange(edit self, request: Request) -> Answer? {
+  _ = Udp.write(@socket, forest.garble(request.encode(), @noise, edit @rng))
+  tasks.limit_waits(@wait, () => {
+    loop {
+      var bytes = List<u8>()
+      match Udp.receive(@socket, edit bytes, wire.max_request_size) {
+        :ok(_, _) => {}
+        :refused => continue  // The server may be restarting.
+        :timed_out | :closed | :canceled | :malformed => return none
+      }
+
+      reply = Reply.decode(forest.garble(bytes, @noise, edit @rng)) else continue
+      if reply.tag == request.tag and reply.digest == request.upload.digest { return reply.answer }
+    }
+  })
+}
+
+fn Report.count(edit self, request: Request) {
+  @packets += 1
+  parity = request.parity else return
+  @slices += parity.slices.run.count
+  if @block != parity.block { @starts.push(parity.slices.run.count) }
+  @block = parity.block
+}
+
+pub fn Report.summary(self) -> Text {
+  [first, ..] = @starts else return "the server already had it"
+  blocks = @starts.size.with_noun("block", "blocks")
+  starts = "starting with {first} at first and {@starts[@starts.size - 1]} by the end"
+  "{blocks} in {@packets} packets and {@slices} slices, {starts}"
+}
