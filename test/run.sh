@@ -1,0 +1,33 @@
+#!/bin/sh
+# Runs the built server on real sockets, with the largest file and many noisy crews at once.
+set -e
+
+"$PROGRAM" --listen "127.0.0.1:$PORT" --out surveys >server.log 2>&1 &
+server=$!
+trap 'kill $server 2>/dev/null || true' EXIT
+
+# A radio repeats its request until the server is up, so there's no need to wait for that.
+upload() { "$BIN/radio" --to "127.0.0.1:$PORT" --wait 200ms "$@"; }
+
+# The longest name and the most bytes that a file may have.
+largest=$(printf '%0124d.csv' 0)
+seq 1000000 | head -c 4194304 >"$largest"
+seq 2000 >plot.csv
+
+upload --crew 65535 --noise 0.001 "$largest" &
+radios=$!
+for crew in $(seq 20); do
+  upload --crew "$crew" --seed "$crew" --noise "0.0$((crew % 10))" plot.csv >/dev/null &
+  radios="$radios $!"
+done
+for radio in $radios; do wait "$radio"; done
+
+for _ in $(seq 100); do
+  [ "$(grep -c 'delivered' server.log)" -lt 21 ] || break
+  sleep 0.1
+done
+cmp "$largest" surveys/crew-65535/*.csv
+for crew in $(seq 20); do cmp plot.csv "surveys/crew-$crew"/plot.*.csv; done
+
+kill $server
+wait $server
