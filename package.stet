@@ -6,6 +6,9 @@ limits src/main.stet
   may read $BACKUP_SENT
   may edit $--data, data, $--out
 
+  // The server never makes a checksum for a block, so each one that it accepts came with its own.
+  nobody may use share/block.Block.seal
+
 limits src/radio/main.stet
   may connect to $--to
   may read args

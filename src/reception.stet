@@ -30,6 +30,7 @@ pub fn Reception.attempt(edit self, heard: Slices) -> Block? {
   claim (result is not none) == checksum.passes(viterbi.decode(@votes))
   claim if result is some(accepted) { accepted.bytes == viterbi.decode(@votes) }
   claim @attempts == old @attempts + 1
+  claim @slices <= old @slices + heard.run.count
 
   @votes.add(heard.run, heard.bits)
   @attempts += 1

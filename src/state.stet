@@ -51,6 +51,18 @@ pub fn State.answer(edit self, request: Request, now: Moment) -> Answer {
     run.first == 0 and run.count == start_slices(self, request.upload.crew)
   }
 
+  // Moving on to the next block leaves nothing of the last one's attempts.
+  claim if result is :send(number, _)
+      and number > 0
+      and not is_wanted(old self, request.upload, number) {
+    @receptions.row(request.upload) is none
+  }
+
+  // A block that has failed is asked for one more slice, or for up to an eighth more.
+  claim if result is :send(_, run) and @receptions.row(request.upload) is some(failed) {
+    run.count == 1 or 8 * run.count <= failed.slices
+  }
+
   // A crew's start rises only with a packet of its own, for a block that has already failed.
   claim every crew: CrewId {
     if start_slices(self, crew) > start_slices(old self, crew) {
