@@ -1,8 +1,9 @@
 # Notes
 
 ## Open questions
-- **Should crews sign in?** The spec doesn't say, so they don't. Whoever can reach the port can upload as any crew, so keep it on the network of the radio gateways.
+- **Should crews sign in?** The spec doesn't say, so they don't. Whoever can reach the port can upload as any crew, disturb an upload, or take every place for one, so keep it on the network of the radio gateways.
 - **What do the radios send?** The spec names no code or packet format, so this project defines both. It takes each datagram to be one radio packet, with its bits as they were heard and no measure of how sure each one is.
+- **Must parity be kept forever?** Rule 2 has no end, but the server's room does. So if a new upload finds no place, the one that has gone longest without parity is forgotten, provided that's 30 days or more. If its crew comes back, the file starts over.
 
 ## Rules that must always hold
 1. A block is accepted only when its decoded bytes pass their checksum.
@@ -11,3 +12,15 @@
 4. When a block fails, the crew is asked for only a little more parity, and not for the whole block again.
 5. A delivered file is exactly the file that the crew sent.
 6. Once a crew is told that its file has arrived, that file is never lost.
+
+## Other rules
+- A file's blocks are taken in order. Parity for any other block is ignored, and the reply says which is wanted.
+- A packet that arrives twice is counted twice.
+- A packet gets no reply if its header can't be decoded, its size is wrong, or it can't be saved.
+- The server never gives up on a block. The sample radio stops after 60 requests in a row that get it no further.
+- A new crew starts with 12 slices. After a block that took more than one try, the start rises halfway to what that block took, up to 24.
+- A file may have 4 MiB. Its name is 1 to 128 bytes of UTF-8, with no slash, backslash or control character, and no dot at the start.
+- A crew may have 100 unfinished uploads, and the server 2,000.
+- A crew's file with the same name and contents as an earlier one is acknowledged at once and isn't delivered again, even if the first was removed from the folder. To send it again, rename it.
+- A file that can't be written to its folder is logged, and tried again within a minute. A crash just after writing one makes the server write it again, under the same name.
+- Names in the output folder that begin with a dot are unfinished writes.
