@@ -9,10 +9,10 @@ The project includes a radio, which flips bits in both directions as the forest 
     tmp/main --listen 127.0.0.1:7700 --out tmp/surveys --data tmp/data &
     seq 10000 > tmp/plot.csv
     tmp/radio --to 127.0.0.1:7700 --crew 7 --noise 0.03 tmp/plot.csv
-    cmp tmp/plot.csv tmp/surveys/crew-7/plot.*.csv
+    sleep 1 && cmp tmp/plot.csv tmp/surveys/crew-7/plot.*.csv
     kill $!
 
-The file arrives as `crew-7/plot.29e184ac2b9d7fd2.csv`. Its digest is in its name, so a new version doesn't replace an old one. `--data` holds unfinished uploads and what has been learned, so both outlast a restart. There's no sign-in, so keep the port on a network that you trust.
+Just after the last reply, the file appears as `crew-7/plot.29e184ac2b9d7fd2.csv`. Its digest is in its name, so a new version doesn't replace an old one. `--data` holds unfinished uploads and what has been learned, so both outlast a restart. There's no sign-in, so keep the port on a network that you trust.
 
 This is what that file of 130 blocks cost, in one run at each level of noise. Eight slices are the size of a block.
 
@@ -53,13 +53,13 @@ A radio begins with a header whose last three fields are 0, which asks what to s
 **Proved:**
 - A block is accepted only when its decoded bytes pass their checksum.
 - Each attempt at a block decodes the sum of every packet that was heard for it. No request loses parity for a block that's still wanted, unless its upload has been silent for 30 days.
-- A block that decodes on the first try never raises its crew's start, and nor does anything that another crew sends. From the fourth such block in a row, each lowers it, down to 9 slices.
+- A block that decodes on the first try never raises its crew's start, and nor does anything that another crew sends.
 - After a failed attempt, the server asks for one slice, or for at most an eighth of what it has received.
 
 **Checked on every file:** its blocks match its digest, and its name can't leave its folder.
 
 **Only tested:**
 - The decoder finds the message that best fits what was heard, and packets and files read back as they were written.
-- A crew's start settles near what its forest needs.
+- A crew's start comes down from the fourth first-try block in a row, and settles near what its forest needs.
 - Parity and starts outlast a power failure, and a file that was acknowledged is delivered whole despite crashes and disk faults.
 - The limits in NOTES.md, and the largest file alongside twenty noisy crews on real sockets.
