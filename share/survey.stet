@@ -19,7 +19,16 @@ fn is_name(text: Str) -> Bool {
 
 pub data Survey { name: Name, contents: List<u8> } where contents.size <= max_size
 
+// The layout that README.md gives.
+pub spec fn packing(file: Survey) -> [u8] {
+  fields =
+    [u8(file.name.size)] + file.name.bytes + big_endian_bytes(file.contents.size, 4) + file.contents
+  fields + repeated_byte(0, (379 - fields.size % 379) % 379)
+}
+
 pub fn Survey.pack(self) -> List<u8> {
+  claim result == packing(self)
+
   var packed: List<u8> = [u8(@name.size)]
   packed.extend(@name)
   packed.put_be32(u32(@contents.size))
@@ -28,18 +37,36 @@ pub fn Survey.pack(self) -> List<u8> {
   packed
 }
 
-// Returns none if the name isn't allowed, or a size is wrong.
+// Returns none if the name isn't allowed, or a size or the padding is wrong.
 pub fn Survey.unpack(packed: [u8]) -> Survey? {
+  // A file accounts for every byte that was sent.
+  claim if result is some(file) { packing(file) == packed }
+
+  // Every file reads back as it was packed.
+  claim every file: Survey {
+    if packed == packing(file) { result == file }
+  }
+
   read_fields(packed) catch cursor.Error(_) { none }
 }
 
 fn read_fields(packed: [u8]) -> Survey? {
+  claim if succeeds and result is some(file) { packing(file) == packed }
+
   var fields = cursor.new(packed)
   name_size = fields.u8()
   name = try Name.of(try fields.bytes(name_size).utf8())
   size = fields.be32()
   if size > max_size { return none }
-  Survey { name, contents: copy fields.bytes(size) }
+  contents = fields.bytes(size)
+  is_padding = fields.rest.size < block.payload_size and fields.rest.all(byte => byte == 0)
+  if not is_padding or packed.size % block.payload_size != 0 { return none }
+
+  spec written = [name_size] + name.bytes + big_endian_bytes(size, 4) + contents
+  prove packed == written + fields.rest
+  prove fields.rest.size == (379 - written.size % 379) % 379
+  prove fields.rest == repeated_byte(0, fields.rest.size)
+  Survey { name, contents: copy contents }
 }
 
 // Names a packed file. It also catches the one wrong block in four billion that passes its

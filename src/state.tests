@@ -64,6 +64,14 @@ test "a file whose name leads out of its folder is refused" {
   expect state.outbox.size() == 0 and state.has_no_uploads()
 }
 
+test "a file whose size is understated is refused, and isn't delivered cut short" {
+  var state = State {}, packed = file_of(2).pack()
+  packed[1 + "plot.csv".size + each(2, 3)] -= 1
+
+  expect state.upload(Transfer.of_packed(7, packed)) == :refused(:bad_file)
+  expect state.outbox.size() == 0 and state.has_no_uploads()
+}
+
 test "a file with too many blocks is refused before any is sent" {
   var state = State {}
   largest = UploadKey { crew: 7, digest: 1, block_count: 11_068 }
