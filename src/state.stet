@@ -1,4 +1,6 @@
 // What the server has saved, and how each request changes it.
+part terms
+
 import server/saved_state
 import server/store
 import /share/block { Block, Slices }
@@ -41,11 +43,16 @@ pub State is store.Tables
 pub const database = saved_state.Database<State>.new()
 
 pub State is saved_state.Stored {
-  fn rules(_before: State, _after: State, edit _tx: saved_state.Tx) {}
+  // These are proved for every change, including any that's added later.
+  fn rules(before: State, after: State, edit _tx: saved_state.Tx) {
+    proved require if is_valid(before) { is_valid(after) }
+  }
 }
 
 // Takes in a request, and returns what the radio should do next.
 pub fn State.answer(edit self, request: Request, now: Moment) -> Answer {
+  claim if is_valid(old self) { is_valid(self) }
+
   // A block that hasn't been tried is asked for with the crew's start.
   claim if result is :send(_, run) and @receptions.row(request.upload) is none {
     run.first == 0 and run.count == start_slices(self, request.upload.crew)
@@ -107,6 +114,19 @@ pub fn State.answer(edit self, request: Request, now: Moment) -> Answer {
 // Returns whether the crew can begin another upload. Nothing is forgotten while there's room, so a
 // crew can come back to its parity after any length of time.
 fn State.make_room(edit self, crew: CrewId, now: Moment) -> Bool {
+  claim if is_valid(old self) { is_valid(self) }
+  claim identical(self, State {
+    ..old self,
+    uploads: @uploads,
+    blocks: @blocks,
+    receptions: @receptions,
+  })
+
+  claim every key: UploadKey {
+    is_untouched(self, old self, key)
+      or (is_abandoned(old self, key, now) and is_forgotten(self, old self, key))
+  }
+
   everyone = @uploads.all().to_list()
   own = everyone.filter(((key, _)) => key.crew == crew)
   if own.size < max_uploads_per_crew and everyone.size < max_uploads { return true }
@@ -129,6 +149,11 @@ fn State.wanted_slices(self, key: UploadKey) -> Run {
 fn State.start_of(self, crew: CrewId) -> Start { @starts.get(crew) else Start.new() }
 
 fn State.attempt(edit self, key: UploadKey, heard: Slices) -> Block? {
+  claim identical(self, State { ..old self, receptions: @receptions })
+  claim @receptions.differs_only_at(old @receptions, key)
+  claim has_added(self, old self, key, heard)
+  claim attempt_count(self, key) == attempt_count(old self, key) + 1
+
   var reception = @receptions.get(key) else Reception.new()
   decoded = reception.attempt(heard)
   @receptions.put(key, reception)
@@ -149,6 +174,16 @@ fn State.accept(edit self, key: UploadKey, take decoded: Block) {
 
 // Ends an upload that has all of its blocks.
 fn State.finish(edit self, key: UploadKey, now: Moment) -> Answer {
+  claim result is :received | :refused(:damaged | :bad_file)
+  claim is_forgotten(self, old self, key) and leaves_others(self, old self, key)
+  claim identical(@starts, old @starts)
+  claim @outbox.differs_only_at(old @outbox, key) and @receipts.differs_only_at(old @receipts, key)
+  claim if result is :received {
+    @receipts.row(key) is not none
+  } else {
+    identical(@outbox, old @outbox) and identical(@receipts, old @receipts)
+  }
+
   var packed = List<u8>()
   for row in @blocks.all().under(key) { packed.extend(row.value().payload()) }
 
@@ -161,6 +196,15 @@ fn State.finish(edit self, key: UploadKey, now: Moment) -> Answer {
 }
 
 fn State.forget(edit self, key: UploadKey) {
+  claim identical(self, State {
+    ..old self,
+    uploads: @uploads,
+    blocks: @blocks,
+    receptions: @receptions,
+  })
+
+  claim is_forgotten(self, old self, key) and leaves_others(self, old self, key)
+
   for number in 0..@next_block(key) { @blocks.remove((key, number)) }
 
   @receptions.remove(key)
@@ -170,21 +214,3 @@ fn State.forget(edit self, key: UploadKey) {
 pub fn State.received_count(self) -> Size { @receipts.size() }
 
 pub fn State.mark_delivered(edit self, key: UploadKey) { @outbox.remove(key) }
-
-// ## The terms of the claims
-
-spec fn start_slices(state: State, crew: CrewId) -> Int { state.starts.row(crew)?.slices else 12 }
-
-spec fn is_wanted(state: State, key: UploadKey, number: u16) -> Bool {
-  state.uploads.row(key) is some(upload) and upload.next_block == number
-}
-
-spec fn is_abandoned(state: State, key: UploadKey, now: Moment) -> Bool {
-  state.uploads.row(key) is some(upload) and now - upload.last_heard >= 24h * 30
-}
-
-spec fn has_added(after: State, before: State, key: UploadKey, heard: Slices) -> Bool {
-  tallies = after.receptions.row(key)?.votes.tallies else return false
-  earlier = before.receptions.row(key)?.votes.tallies else List.filled(tallies.size, i32(0))
-  votes.combines(tallies, earlier, heard.run, heard.bits)
-}

@@ -1,0 +1,74 @@
+// The terms that the claims about the saved state are written in. None of this runs.
+part of state
+
+// ## The tables agree with each other
+
+// State.rules proves that every change keeps this true, so other claims may start from it.
+spec fn is_valid(state: State) -> Bool {
+  every key: UploadKey { has_valid_rows(state, key) } and every key: UploadKey {
+    every number: u16 {
+      (state.blocks.row((key, number)) is not none) == (number < accepted_count(state, key))
+    }
+  }
+}
+
+pub proof fn new_state_is_valid() { claim is_valid(State {}) }
+
+spec fn has_valid_rows(state: State, key: UploadKey) -> Bool {
+  if state.uploads.row(key) is some(upload) {
+    upload.next_block < key.block_count <= survey.max_blocks
+      and state.receptions.row(key)?.attempts != 0
+      and state.receipts.row(key) is none
+      and state.outbox.row(key) is none
+  } else {
+    state.receptions.row(key) is none
+      and (state.outbox.row(key) is none or state.receipts.row(key) is not none)
+  }
+}
+
+spec fn accepted_count(state: State, key: UploadKey) -> u16 {
+  state.uploads.row(key)?.next_block else 0
+}
+
+// ## What a change does to an upload
+
+spec fn is_untouched(after: State, before: State, key: UploadKey) -> Bool {
+  identical(after.uploads.row(key), before.uploads.row(key))
+    and identical(after.receptions.row(key), before.receptions.row(key))
+    and every number: u16 {
+      identical(after.blocks.row((key, number)), before.blocks.row((key, number)))
+    }
+}
+
+spec fn leaves_others(after: State, before: State, key: UploadKey) -> Bool {
+  every other: UploadKey { other == key or is_untouched(after, before, other) }
+}
+
+spec fn is_forgotten(after: State, before: State, key: UploadKey) -> Bool {
+  after.uploads.row(key) is none and after.receptions.row(key) is none and every number: u16 {
+    after.blocks.row((key, number)) is none
+      or (number >= accepted_count(before, key) and before.blocks.row((key, number)) is not none)
+  }
+}
+
+// ## Parity and starts
+
+spec fn attempt_count(state: State, key: UploadKey) -> Int {
+  state.receptions.row(key)?.attempts else 0
+}
+
+spec fn start_slices(state: State, crew: CrewId) -> Int { state.starts.row(crew)?.slices else 12 }
+
+spec fn is_wanted(state: State, key: UploadKey, number: u16) -> Bool {
+  state.uploads.row(key) is some(upload) and upload.next_block == number
+}
+
+spec fn is_abandoned(state: State, key: UploadKey, now: Moment) -> Bool {
+  state.uploads.row(key) is some(upload) and now - upload.last_heard >= 24h * 30
+}
+
+spec fn has_added(after: State, before: State, key: UploadKey, heard: Slices) -> Bool {
+  tallies = after.receptions.row(key)?.votes.tallies else return false
+  earlier = before.receptions.row(key)?.votes.tallies else List.filled(tallies.size, i32(0))
+  votes.combines(tallies, earlier, heard.run, heard.bits)
+}
