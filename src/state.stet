@@ -53,6 +53,32 @@ pub State is saved_state.Stored {
 pub fn State.answer(edit self, request: Request, now: Moment) -> Answer {
   claim if is_valid(old self) { is_valid(self) }
 
+  // A file is turned away only for its size, or because it's new and there's no place for it.
+  claim if result is :refused(:too_large) {
+    request.upload.block_count > 11_068 and identical(self, old self)
+  }
+
+  claim if result is :refused(:no_room) {
+    needs_place(old self, request.upload) and identical(self, old self)
+  }
+
+  // The reply names the block that the upload has reached.
+  claim if result is :send(number, _) { is_wanted(self, request.upload, number) }
+
+  // Without parity for that block, a request leaves its upload as it is, and is asked for it again.
+  claim if is_valid(old self)
+      and has_begun(old self, request.upload)
+      and wanted_parity(old self, request) is none {
+    result is :send(_, _) and identical(self, old self)
+  }
+
+  // An upload's silence is counted from when it began, or from its latest parity.
+  claim if @uploads.row(request.upload) is some(upload) and is_valid(old self) {
+    if not has_begun(old self, request.upload) or wanted_parity(old self, request) is not none {
+      upload.last_heard == now
+    }
+  }
+
   // A block that hasn't been tried is asked for with the crew's start.
   claim if result is :send(_, run) and @receptions.row(request.upload) is none {
     run.first == 0 and run.count == start_slices(self, request.upload.crew)
@@ -86,10 +112,13 @@ pub fn State.answer(edit self, request: Request, now: Moment) -> Answer {
     }
   }
 
-  // No request touches another upload's parity, unless that upload was abandoned.
+  // No request touches another upload's parity or blocks, unless that upload was abandoned and its
+  // place is needed.
   claim every other: UploadKey {
-    if other != request.upload and not is_abandoned(old self, other, now) {
-      identical(@receptions.row(other), (old self).receptions.row(other))
+    if other != request.upload and not is_untouched(self, old self, other) {
+      is_abandoned(old self, other, now)
+        and needs_place(old self, request.upload)
+        and is_forgotten(self, old self, other)
     }
   }
 
@@ -126,6 +155,9 @@ fn State.make_room(edit self, crew: CrewId, now: Moment) -> Bool {
     is_untouched(self, old self, key)
       or (is_abandoned(old self, key, now) and is_forgotten(self, old self, key))
   }
+
+  claim if not is_full(old self, crew) { result }
+  claim if not is_full(old self, crew) or not result { identical(self, old self) }
 
   everyone = @uploads.all().to_list()
   own = everyone.filter(((key, _)) => key.crew == crew)

@@ -30,6 +30,25 @@ spec fn accepted_count(state: State, key: UploadKey) -> u16 {
   state.uploads.row(key)?.next_block else 0
 }
 
+// ## What a request finds
+
+spec fn has_begun(state: State, key: UploadKey) -> Bool { state.uploads.row(key) is not none }
+
+spec fn is_full(state: State, crew: CrewId) -> Bool {
+  uploads = state.uploads.entries()
+  uploads.size >= 2_000 or uploads.count(((key, _)) => key.crew == crew) >= 100
+}
+
+spec fn needs_place(state: State, key: UploadKey) -> Bool {
+  not has_begun(state, key) and is_full(state, key.crew)
+}
+
+// The request's slices, if they're for the first block that hasn't been accepted.
+spec fn wanted_parity(state: State, request: Request) -> Slices? {
+  parity = try request.parity
+  if parity.block == accepted_count(state, request.upload) { parity.slices } else { none }
+}
+
 // ## What a change does to an upload
 
 spec fn is_untouched(after: State, before: State, key: UploadKey) -> Bool {
