@@ -4,9 +4,11 @@ part terms
 import server/saved_state
 import server/store
 import /share/block { Block, Slices }
+import /share/checksum
 import /share/code { Run }
 import /share/survey { Survey }
-import /share/votes
+import /share/viterbi
+import /share/votes { Votes }
 import /share/wire { Answer, CrewId, Request, UploadKey }
 import ./learning { Start }
 import ./reception { Reception }
@@ -72,6 +74,25 @@ pub fn State.answer(edit self, request: Request, now: Moment) -> Answer {
     result is :send(_, _) and identical(self, old self)
   }
 
+  // Parity for that block is decoded with all that came before. The upload moves on exactly when
+  // the bytes pass their checksum, and those bytes are the block that's saved.
+  claim if is_valid(old self)
+      and is_admitted(old self, request.upload, result)
+      and wanted_parity(old self, request) is some(heard) {
+    key = request.upload
+    number = accepted_count(old self, key)
+    decoded = decode_with(old self, key, heard)
+    if not checksum.passes(decoded) {
+      result is :send(asked, _) and asked == number and has_added(self, old self, key, heard)
+    } else if number + 1 < key.block_count {
+      result is :send(asked, _)
+        and asked == number + 1
+        and @blocks.row((key, number))?.bytes == decoded
+    } else {
+      result is :received | :refused(:damaged | :bad_file)
+    }
+  }
+
   // An upload's silence is counted from when it began, or from its latest parity.
   claim if @uploads.row(request.upload) is some(upload) and is_valid(old self) {
     if not has_begun(old self, request.upload) or wanted_parity(old self, request) is not none {
@@ -111,6 +132,9 @@ pub fn State.answer(edit self, request: Request, now: Moment) -> Answer {
       identical(@receptions.row(request.upload), (old self).receptions.row(request.upload))
     }
   }
+
+  // For as long as an upload goes on, its accepted blocks stay as they are.
+  claim if result is :send(_, _) { keeps_blocks(self, old self, request.upload) }
 
   // No request touches another upload's parity or blocks, unless that upload was abandoned and its
   // place is needed.
@@ -184,6 +208,8 @@ fn State.attempt(edit self, key: UploadKey, heard: Slices) -> Block? {
   claim identical(self, State { ..old self, receptions: @receptions })
   claim @receptions.differs_only_at(old @receptions, key)
   claim has_added(self, old self, key, heard)
+  claim (result is not none) == checksum.passes(decode_with(old self, key, heard))
+  claim if result is some(accepted) { accepted.bytes == decode_with(old self, key, heard) }
   claim attempt_count(self, key) == attempt_count(old self, key) + 1
 
   var reception = @receptions.get(key) else Reception.new()

@@ -43,6 +43,12 @@ spec fn needs_place(state: State, key: UploadKey) -> Bool {
   not has_begun(state, key) and is_full(state, key.crew)
 }
 
+// The file hadn't been received already, and wasn't turned away.
+spec fn is_admitted(before: State, key: UploadKey, answer: Answer) -> Bool {
+  has_begun(before, key)
+    or (before.receipts.row(key) is none and answer is not :refused(:too_large | :no_room))
+}
+
 // The request's slices, if they're for the first block that hasn't been accepted.
 spec fn wanted_parity(state: State, request: Request) -> Slices? {
   parity = try request.parity
@@ -61,6 +67,13 @@ spec fn is_untouched(after: State, before: State, key: UploadKey) -> Bool {
 
 spec fn leaves_others(after: State, before: State, key: UploadKey) -> Bool {
   every other: UploadKey { other == key or is_untouched(after, before, other) }
+}
+
+spec fn keeps_blocks(after: State, before: State, key: UploadKey) -> Bool {
+  every number: u16 {
+    before.blocks.row((key, number)) is none
+      or identical(after.blocks.row((key, number)), before.blocks.row((key, number)))
+  }
 }
 
 spec fn is_forgotten(after: State, before: State, key: UploadKey) -> Bool {
@@ -90,4 +103,11 @@ spec fn has_added(after: State, before: State, key: UploadKey, heard: Slices) ->
   tallies = after.receptions.row(key)?.votes.tallies else return false
   earlier = before.receptions.row(key)?.votes.tallies else List.filled(tallies.size, i32(0))
   votes.combines(tallies, earlier, heard.run, heard.bits)
+}
+
+// What the decoder makes of the saved votes for an upload's next block, and these slices too.
+fn decode_with(state: State, key: UploadKey, heard: Slices) -> List<u8> {
+  var all = state.receptions.get(key)?.votes else Votes.new(block.size)
+  all.add(heard.run, heard.bits)
+  viterbi.decode(all)
 }
