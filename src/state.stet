@@ -48,6 +48,9 @@ pub State is saved_state.Stored {
   // These are proved for every change, including any that's added later.
   fn rules(before: State, after: State, edit _tx: saved_state.Tx) {
     proved require if is_valid(before) { is_valid(after) }
+    proved require if is_valid(before) {
+      every key: UploadKey { keeps_receipt(after, before, key) }
+    }
   }
 }
 
@@ -91,6 +94,35 @@ pub fn State.answer(edit self, request: Request, now: Moment) -> Answer {
     } else {
       result is :received | :refused(:damaged | :bad_file)
     }
+  }
+
+  // The last block ends an upload. If all of its blocks together are a file with the digest that
+  // the radio gave, that file goes in the outbox. Otherwise it's refused.
+  claim if is_valid(old self)
+      and is_admitted(old self, request.upload, result)
+      and result is not :send(_, _) {
+    wanted_parity(old self, request) is some(heard)
+      and has_finished(
+        self,
+        request.upload,
+        result,
+        accepted_bytes(old self, request.upload)
+          + decode_with(old self, request.upload, heard)[..379],
+      )
+  }
+
+  // A radio is told that its file has arrived exactly when the file has a receipt.
+  claim (result is :received) == (@receipts.row(request.upload) is not none)
+
+  // No request takes a file out of the outbox.
+  claim if is_valid(old self) {
+    every key: UploadKey {
+      (old self).outbox.row(key) is none or identical(@outbox.row(key), (old self).outbox.row(key))
+    }
+  }
+
+  claim if is_valid(old self) {
+    every key: UploadKey { keeps_receipt(self, old self, key) }
   }
 
   // An upload's silence is counted from when it began, or from its latest parity.
@@ -157,7 +189,10 @@ pub fn State.answer(edit self, request: Request, now: Moment) -> Answer {
   // Parity for any other block is a late copy, or else it wasn't asked for.
   if request.parity is some(parity) and parity.block == @next_block(key) {
     _ = @uploads.update(key, upload => { upload.last_heard = now })
-    if @attempt(key, parity.slices) is some(decoded) { @accept(key, decoded) }
+    if @attempt(key, parity.slices) is some(decoded) {
+      proof same_payloads(self, old self, key, accepted_count(self, key))
+      @accept(key, decoded)
+    }
   }
 
   if @next_block(key) == key.block_count { return @finish(key, now) }
@@ -219,6 +254,10 @@ fn State.attempt(edit self, key: UploadKey, heard: Slices) -> Block? {
 }
 
 fn State.accept(edit self, key: UploadKey, take decoded: Block) {
+  claim accepted_bytes(self, key) == accepted_bytes(old self, key) + decoded.bytes[..379] by {
+    same_payloads(self, old self, key, accepted_count(old self, key))
+  }
+
   reception = @receptions.get(key) else panic("a block is decoded from its reception")
   var start = @start_of(key.crew)
   start.learn(reception.attempts, reception.slices)
@@ -242,8 +281,15 @@ fn State.finish(edit self, key: UploadKey, now: Moment) -> Answer {
     identical(@outbox, old @outbox) and identical(@receipts, old @receipts)
   }
 
+  claim has_finished(self, key, result, accepted_bytes(old self, key))
+
   var packed = List<u8>()
-  for row in @blocks.all().under(key) { packed.extend(row.value().payload()) }
+  for number in 0..@next_block(key) {
+    invariant packed == payloads(self, key, number)
+
+    accepted = @blocks.get((key, number)) else panic("blocks are accepted in order")
+    packed.extend(accepted.payload())
+  }
 
   @forget(key)
   if survey.digest(packed) != key.digest { return :refused(:damaged) }

@@ -111,3 +111,52 @@ fn decode_with(state: State, key: UploadKey, heard: Slices) -> List<u8> {
   all.add(heard.run, heard.bits)
   viterbi.decode(all)
 }
+
+// ## Finished files
+
+// As much of a packed file as has been accepted.
+spec fn accepted_bytes(state: State, key: UploadKey) -> [u8] {
+  payloads(state, key, accepted_count(state, key))
+}
+
+spec fn payloads(state: State, key: UploadKey, count: u16) -> [u8] {
+  if count == 0 { return [] }
+  last = state.blocks.row((key, count - 1)) else return []
+  payloads(state, key, count - 1) + last.bytes[..379]
+}
+
+proof fn same_payloads(after: State, before: State, key: UploadKey, count: u16) {
+  claim if every number: u16 {
+    number >= count or identical(after.blocks.row((key, number)), before.blocks.row((key, number)))
+  } {
+    payloads(after, key, count) == payloads(before, key, count)
+  }
+
+  if count > 0 { same_payloads(after, before, key, count - 1) }
+}
+
+spec fn has_digest(file: Survey, key: UploadKey) -> Bool {
+  survey.digest(survey.packing(file)) == key.digest
+}
+
+// `answer` is the right end for an upload whose blocks held the bytes `sent`.
+spec fn has_finished(after: State, key: UploadKey, answer: Answer, sent: [u8]) -> Bool {
+  if answer is :received {
+    after.outbox.row(key) is some(file) and survey.packing(file) == sent and has_digest(file, key)
+  } else {
+    every file: Survey { not (survey.packing(file) == sent and has_digest(file, key)) }
+  }
+}
+
+// A receipt is written only as a file with its digest enters the outbox. From then on the receipt
+// never changes, and nor does the file while it's there.
+spec fn keeps_receipt(after: State, before: State, key: UploadKey) -> Bool {
+  if before.receipts.row(key) is none {
+    after.receipts.row(key) is none
+      or (after.outbox.row(key) is some(file) and has_digest(file, key))
+  } else {
+    identical(after.receipts.row(key), before.receipts.row(key))
+      and (after.outbox.row(key) is none
+        or identical(after.outbox.row(key), before.outbox.row(key)))
+  }
+}
