@@ -2,9 +2,10 @@
 import io
 import tasks
 import server/rules
+import server/saved_state
 import /share/survey { Survey }
 import /share/wire { UploadKey }
-import ./state { database }
+import ./state { State, database }
 
 const retry_interval = 1m
 
@@ -27,15 +28,35 @@ pub fn run(folder: Path) {
 
 // A crash partway through leaves the file in the outbox, and it's saved again under the same name.
 fn deliver(folder: Path, key: UploadKey) {
-  claim before mark_delivered(_) { io.save returned _ }
+  // A file leaves the outbox only once its contents are safely saved in its crew's folder.
+  claim before State.mark_delivered(_, marked) {
+    marked == key and any waiting_file(_, asked) returned file {
+      asked == key and any io.save(path, contents, durable) returned _ {
+        path == delivered_path(folder, key, file.name) and contents == file.contents and durable
+      }
+    }
+  }
 
-  file = database.state().outbox.get(key) else panic("only the courier empties the outbox")
-  crew_folder: Path = "{folder}/crew-{key.crew}"
-  name = delivered_name(file.name, key.digest)
-  io.make_folders(crew_folder)
-  io.save("{crew_folder}/{name}", file.contents)
+  claim io.save.calls.size <= 1
+  claim never uses files except [io.make_folders, io.save, saved_state.Store]
+
+  file = waiting_file(database.state(), key)
+  io.make_folders(crew_folder(folder, key))
+  io.save(delivered_path(folder, key, file.name), file.contents)
   mark_delivered(key)
-  Log.line("delivered {name} from crew {key.crew}")
+  Log.line("delivered {delivered_name(file.name, key.digest)} from crew {key.crew}")
+}
+
+fn waiting_file(saved: State, key: UploadKey) -> Survey {
+  claim saved.outbox.row(key) == result
+
+  saved.outbox.get(key) else panic("only the courier empties the outbox")
+}
+
+fn crew_folder(folder: Path, key: UploadKey) -> Path { "{folder}/crew-{key.crew}" }
+
+fn delivered_path(folder: Path, key: UploadKey, name: survey.Name) -> Path {
+  "{crew_folder(folder, key)}/{delivered_name(name, key.digest)}"
 }
 
 fn mark_delivered(key: UploadKey) {

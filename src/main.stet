@@ -9,8 +9,23 @@ import serving
 import tasks
 import server/saved_state
 import ./courier
-import ./state { database }
+import ./state { State, database }
 import ./talk
+
+// Only its delivery takes a file out of the outbox.
+claim never uses State.mark_delivered except [courier.deliver]
+
+// The saved state changes only with a request or a delivery.
+claim never uses saved_state.Database.change except [talk.handle_datagram, courier.deliver]
+
+// Apart from the store, only a delivery writes a file, and nothing removes one.
+claim never uses files except [
+  courier.deliver,
+  io.make_folders,
+  saved_state.Store,
+  saved_state.Database.open_in,
+  saved_state.Database.attend,
+]
 
 data Options is cli.Cli {
   listen: net.Address,  // where the radios' packets arrive

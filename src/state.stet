@@ -317,4 +317,10 @@ fn State.forget(edit self, key: UploadKey) {
 
 pub fn State.received_count(self) -> Size { @receipts.size() }
 
-pub fn State.mark_delivered(edit self, key: UploadKey) { @outbox.remove(key) }
+pub fn State.mark_delivered(edit self, key: UploadKey) {
+  // It takes that one file out of the outbox, and changes nothing else.
+  claim @outbox.row(key) is none and @outbox.differs_only_at(old @outbox, key)
+  claim identical(self, State { ..old self, outbox: @outbox })
+
+  @outbox.remove(key)
+}
