@@ -16,7 +16,10 @@ import ./talk
 claim never uses State.mark_delivered except [courier.deliver]
 
 // The saved state changes only with a request or a delivery.
-claim never uses saved_state.Database.change except [talk.handle_datagram, courier.deliver]
+claim never uses saved_state.Database.change except [talk.save_request, courier.deliver]
+
+// A radio is told nothing but the answers to its requests.
+claim never uses Udp.reply except [talk.handle_datagram]
 
 // Apart from the store, only a delivery writes a file, and nothing removes one.
 claim never uses files except [

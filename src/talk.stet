@@ -2,9 +2,10 @@
 import net
 import tasks
 import server/rules
-import /share/wire { Reply, Request }
+import server/saved_state
+import /share/wire { Answer, Reply, Request }
 import ./courier
-import ./state { database }
+import ./state { State, database }
 
 // Beyond this many, datagrams wait in the socket's buffer, and radios repeat any that are dropped.
 const max_requests_at_once = 256
@@ -31,17 +32,38 @@ fn next_datagram(socket: net.Socket) -> tasks.Next<Datagram> {
 }
 
 fn handle_datagram(socket: net.Socket, datagram: Datagram) {
+  // Each request that can be read goes to the store, just as it was read.
+  claim if Request.decode(datagram.bytes) is some(heard) { save_request(heard) called }
+  claim save_request.calls.size <= 1
+
+  // The reply goes to the sender, and has the answer from a change that was saved.
+  claim before Udp.reply(_, to, bytes) {
+    any save_request(asked) returned saved {
+      to == datagram.sender
+        and bytes == Reply { tag: asked.tag, digest: asked.upload.digest, answer: saved }.encode()
+    }
+  }
+
   request = Request.decode(datagram.bytes) else return
 
   // A change that fails gets no reply. The radio asks again, as it does when a packet is lost.
-  answer = database.change(
-    rules.no_caller(),
-    (state, tx) => state.answer(request, tx.now),
-  ) catch e {
+  answer = save_request(request) catch e {
     return Log.line("couldn't save a packet from crew {request.upload.crew}: {e}")
   }
 
   if answer is :received { courier.file_received.wake_all() }
   reply = Reply { tag: request.tag, digest: request.upload.digest, answer }
   _ = Udp.reply(socket, datagram.sender, reply.encode())
+}
+
+fn save_request(request: Request) -> Answer {
+  claim if succeeds {
+    saved_state.Database<State>.change<Answer>(_, _) returned result
+  }
+
+  database.change(rules.no_caller(), (state, tx) => {
+    claim State.answer(_, request, tx.now) returned result
+
+    state.answer(request, tx.now)
+  })
 }
