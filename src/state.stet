@@ -46,17 +46,27 @@ pub const database = saved_state.Database<State>.new()
 
 pub State is saved_state.Stored {
   // These are proved for every change, including any that's added later.
-  fn rules(before: State, after: State, edit _tx: saved_state.Tx) {
+  fn rules(before: State, after: State, edit tx: saved_state.Tx) {
     proved require if is_valid(before) { is_valid(after) }
     proved require if is_valid(before) {
       every key: UploadKey { keeps_receipt(after, before, key) }
+    }
+
+    proved require if is_valid(before) {
+      every key: UploadKey { keeps_progress(after, before, key, tx.now) }
     }
   }
 }
 
 // Takes in a request, and returns what the radio should do next.
 pub fn State.answer(edit self, request: Request, now: Moment) -> Answer {
+  // It keeps the rules for every change.
   claim if is_valid(old self) { is_valid(self) }
+  claim if is_valid(old self) {
+    every key: UploadKey {
+      keeps_receipt(self, old self, key) and keeps_progress(self, old self, key, now)
+    }
+  }
 
   // A file is turned away only for its size, or because it's new and there's no place for it.
   claim if result is :refused(:too_large) {
@@ -121,10 +131,6 @@ pub fn State.answer(edit self, request: Request, now: Moment) -> Answer {
     }
   }
 
-  claim if is_valid(old self) {
-    every key: UploadKey { keeps_receipt(self, old self, key) }
-  }
-
   // An upload's silence is counted from when it began, or from its latest parity.
   claim if @uploads.row(request.upload) is some(upload) and is_valid(old self) {
     if not has_begun(old self, request.upload) or wanted_parity(old self, request) is not none {
@@ -149,10 +155,13 @@ pub fn State.answer(edit self, request: Request, now: Moment) -> Answer {
     run.count == 1 or 8 * run.count <= failed.slices
   }
 
-  // A crew's start rises only with a packet of its own, for a block that has already failed.
+  // A crew's start rises only as a block of its own is accepted, which had failed before.
   claim every crew: CrewId {
     if start_slices(self, crew) > start_slices(old self, crew) {
-      crew == request.upload.crew and (old self).receptions.row(request.upload) is not none
+      crew == request.upload.crew
+        and (old self).receptions.row(request.upload) is not none
+        and wanted_parity(old self, request) is some(heard)
+        and checksum.passes(decode_with(old self, request.upload, heard))
     }
   }
 
@@ -190,6 +199,8 @@ pub fn State.answer(edit self, request: Request, now: Moment) -> Answer {
   if request.parity is some(parity) and parity.block == @next_block(key) {
     _ = @uploads.update(key, upload => { upload.last_heard = now })
     if @attempt(key, parity.slices) is some(decoded) {
+      // Neither beginning the upload nor the attempt has changed what the claims start from.
+      prove decoded.bytes == decode_with(old self, key, parity.slices)
       proof same_payloads(self, old self, key, accepted_count(self, key))
       @accept(key, decoded)
     }

@@ -76,6 +76,21 @@ spec fn keeps_blocks(after: State, before: State, key: UploadKey) -> Bool {
   }
 }
 
+// An upload goes only forward. Its parity is kept until its block is accepted, and its blocks until
+// it ends, which is at its last block unless it was abandoned.
+spec fn keeps_progress(after: State, before: State, key: UploadKey, now: Moment) -> Bool {
+  if not has_begun(before, key) or is_untouched(after, before, key) { return true }
+  number = accepted_count(before, key)
+  if not has_begun(after, key) {
+    return number + 1 == key.block_count or is_abandoned(before, key, now)
+  }
+
+  if not keeps_blocks(after, before, key) { return false }
+  accepted_count(after, key) == number + 1
+    or (accepted_count(after, key) == number
+      and any heard: Slices { has_added(after, before, key, heard) })
+}
+
 spec fn is_forgotten(after: State, before: State, key: UploadKey) -> Bool {
   after.uploads.row(key) is none and after.receptions.row(key) is none and every number: u16 {
     after.blocks.row((key, number)) is none
