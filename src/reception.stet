@@ -6,6 +6,8 @@ import /share/code { Run, slice_count }
 import /share/viterbi
 import /share/votes { Votes }
 
+const max_extra_slices = 7  // Eight are the size of a block.
+
 pub type Reception {
   pub readonly votes: Votes,
   pub readonly attempts: Size = 0,
@@ -44,5 +46,8 @@ pub fn Reception.more(self) -> Run {
   claim result.first == @slices % slice_count
   claim result.count == 1 or 8 * result.count <= @slices
 
-  Run { first: @slices % slice_count, count: (@slices / 8).clamp(1, slice_count) }
+  // However stubborn a block is, a radio is never asked for as much as the block itself again.
+  claim block.encoded_size(result.count) < block.size
+
+  Run { first: @slices % slice_count, count: (@slices / 8).clamp(1, max_extra_slices) }
 }

@@ -54,3 +54,12 @@ test "pure noise is never accepted, and the block still decodes after it" {
   _ = reception.attempt(sent.slices(code.every_slice))
   expect reception.attempt(sent.slices(code.every_slice)) == sent
 }
+
+test "a block that keeps failing is asked for more each time, but never for its own size" {
+  var rng = random.new(1), reception = Reception.new()
+  sent = some_block(edit rng)
+  for count in [3, 6, 7, 7, 7, 7, 7, 7, 7] {
+    expect reception.attempt(through_forest(sent, code.every_slice, 0.5, edit rng)) is none
+    expect reception.more() == Run { first: 0, count }
+  }
+}

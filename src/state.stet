@@ -150,9 +150,10 @@ pub fn State.answer(edit self, request: Request, now: Moment) -> Answer {
     @receptions.row(request.upload) is none
   }
 
-  // A block that has failed is asked for one more slice, or for up to an eighth more.
+  // A block that has failed is asked for one more slice, or for up to an eighth more, and always
+  // for less than the eight that are its own size.
   claim if result is :send(_, run) and @receptions.row(request.upload) is some(failed) {
-    run.count == 1 or 8 * run.count <= failed.slices
+    (run.count == 1 or 8 * run.count <= failed.slices) and run.count < 8
   }
 
   // A crew's start rises only as a block of its own is accepted, which had failed before.
