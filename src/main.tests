@@ -1,13 +1,18 @@
 // These tests run the real main on a simulated network, disk and clock.
+import random
 import tasks
 import server/scenarios {
   checkpoint, becomes_true, main_host, read_file_bytes, set_disk_fault, wait, power_loss, start,
   send_sigterm, stored_rows, udp_connect_to, write_bytes, write_file,
 }
+import /share/checksum
 import /share/code { Run }
+import /share/forest
 import /share/survey { Survey }
 import /share/transfer { Transfer }
-import /share/wire { CrewId, Answer, Reply, Request }
+import /share/viterbi
+import /share/votes { Votes }
+import /share/wire { CrewId, Answer, Parity, Reply, Request }
 
 with scenarios
 
@@ -164,5 +169,81 @@ test "the server stops promptly when it's told to" {
     since = checkpoint()
     send_sigterm()
     expect since.exit_codes() == [0] and checkpoint().at - since.at < 1000
+  })
+}
+
+// ## The server against a plain model
+
+// What a server would know of an upload if it kept every packet, and decoded from them afresh.
+data Model { next_block: u16 = 0, packets: List<Parity> = [] }
+
+fn Model.hear(edit self, parity: Parity) {
+  if parity.block != @next_block { return }
+  @packets.push(parity)
+  var votes = Votes.new(383)
+  for packet in @packets {
+    if packet.block == @next_block { votes.add(packet.slices.run, packet.slices.bits) }
+  }
+
+  if checksum.passes(viterbi.decode(votes)) { @next_block += 1 }
+}
+
+// Two of these share a crew, and two share a file.
+table Sender | crew: CrewId | file_name: Str {
+  first      | 7            | "plot.csv"
+  same_crew  | 7            | "ridge.csv"
+  same_file  | 8            | "plot.csv"
+}
+
+fn Sender.file(self) -> Survey { Survey { name: @file_name, contents: plot.contents } }
+
+data Packet { sender: Sender, is_last_block: Bool, run: Run, is_noisy: Bool }
+type Step = offer(Sender) | send(Packet) | lose_power
+type Steps = List<Step> where it.size <= 24
+
+fn Packet.as_heard(self, edit rng: random.Rng) -> Parity {
+  var parity = Transfer(@sender.crew, @sender.file())
+      .parity(if @is_last_block { 1 } else { 0 }, @run)
+    else panic("each file has two blocks")
+  if @is_noisy {
+    parity.slices.bits = forest.garble(parity.slices.bits, 0.06, edit rng)
+  }
+
+  parity
+}
+
+fn Model.compare(edit self, sender: Sender, parity: Parity?) {
+  answer = ask(Request { tag: 1, upload: Transfer(sender.crew, sender.file()).key, parity })
+  if parity is some(heard) { @hear(heard) }
+  if @next_block == 2 {
+    expect answer == :received
+  } else {
+    expect answer is some(:send(number, _)) and number == @next_block
+  }
+}
+
+test "uploads that are mixed with each other and with power failures agree with the model" (
+  steps: Steps,
+) {
+  with_server(() => {
+    var models = Sender.all.map(_ => Model {}), rng = random.new(1)
+    for step in steps {
+      match step {
+        :offer(sender) => models[Int(sender)].compare(sender, none)
+        :send(packet) =>
+          models[Int(packet.sender)].compare(packet.sender, packet.as_heard(edit rng))
+        :lose_power => {
+          power_loss()
+          start([])
+        }
+      }
+    }
+
+    // Whatever came before, every file can still be finished.
+    for sender in Sender.all {
+      expect is_delivered(sender.crew, sender.file()) == (models[Int(sender)].next_block == 2)
+      expect send_file(sender.crew, sender.file()) == :received
+      expect is_delivered(sender.crew, sender.file())
+    }
   })
 }
