@@ -119,6 +119,46 @@ test "each version of a file is delivered to its crew's folder" {
   })
 }
 
+test "a last block that arrives several times at once is acknowledged each time, and delivered once" {
+  with_server(() => {
+    expect send_slices(0, 0, 9) is some(:send(1, _))
+    parity = plot_transfer.parity(1, code.every_slice)
+    answers = simulate(only: [], () => tasks.map_index(3, i => ask(Request {
+      tag: u16(i),
+      upload,
+      parity,
+    })))
+
+    expect answers.all(answer => answer == :received) and is_delivered(7, plot)
+
+    // Someone collects the file, and a restart and another copy don't bring it back.
+    wait(1s)
+    power_loss()
+    main_host().edit_disk(disk => { _ = disk.files.swap_remove(csv_path(7, plot)) })
+    start([])
+    expect send_slices(1, 0, 24) == :received
+    expect not is_delivered(7, plot) and stored_rows("uploads").is_empty()
+  })
+}
+
+// A name that was acknowledged but couldn't be written would stay in the outbox for good.
+fn expect_delivery(name: survey.Name) {
+  with_server(() => {
+    expect send_file(7, Survey { name, contents: [] }) == :received
+    expect becomes_true(1s, () => stored_rows("outbox").is_empty())
+  })
+}
+
+test "a file with an awkward name is delivered" {
+  expect_delivery(
+    each("-", " ", "~", "a.", "a..", "a..b", "c:", "CON", "*?", "%2f", "ä".repeat(64))
+  )
+}
+
+test "a file with any name that's allowed is delivered" (name: survey.Name) {
+  expect_delivery(name)
+}
+
 test "a file that can't be delivered waits, and doesn't hold up the others" {
   with_server(() => {
     write_file("surveys/crew-7", "This is in the way of crew 7's folder.")
