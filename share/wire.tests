@@ -1,9 +1,36 @@
+import codec
 import random
 import ./forest
 
 fn with_parity(upload: UploadKey, number: u16, run: Run) -> Request {
   slices = Slices { run, bits: List.filled_by(block.encoded_size(run.count), i => u8.wrap(i)) }
   Request { tag: 1, upload, parity: Parity { block: number, slices } }
+}
+
+// The sample radio shares this code, so only fixed bytes would notice a change that shuts out real
+// radios. These were worked out from README.md by a separate encoder.
+expect codec.hex(protect("spruce"))
+  == "59430278b2b5636e5542082d9481685d257dba3067cb8b0ad27c2974de9da9e373"
+
+test "a header's fields are laid out as README.md says" {
+  upload = UploadKey { crew: 0x0203, digest: 0x0405_0607_0809_0a0b, block_count: 0x0c0d }
+  request = with_parity(upload, 0x010e, Run { first: 15, count: 16 })
+  header = protect([1, 0, 1, 2, 3, 4, 5, 6, 7, 8, 9, 10, 11, 12, 13, 1, 14, 15, 16])
+  expect request.encode() == header + List.filled_by(16 * 48, i => u8.wrap(i))
+}
+
+fn is_sent_as(answer: Answer, fields: [u8]) -> Bool {
+  reply = Reply { tag: 0x0102, digest: 0x0304_0506_0708_090a, answer }
+  reply.encode() == protect(concat([[1, 2, 3, 4, 5, 6, 7, 8, 9, 10], fields]))
+}
+
+test "a reply's fields are laid out as README.md says" {
+  expect is_sent_as(:send(0x0b0c, Run { first: 13, count: 14 }), [0, 11, 12, 13, 14])
+  expect is_sent_as(:received, [1, 0, 0, 0, 0])
+  expect is_sent_as(:refused(:too_large), [2, 0, 0, 0, 0])
+  expect is_sent_as(:refused(:bad_file), [3, 0, 0, 0, 0])
+  expect is_sent_as(:refused(:damaged), [4, 0, 0, 0, 0])
+  expect is_sent_as(:refused(:no_room), [5, 0, 0, 0, 0])
 }
 
 test "a request reads back as it was written, and is larger than any reply" (
