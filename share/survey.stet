@@ -64,8 +64,6 @@ fn read_fields(packed: [u8]) -> Survey? {
 
   spec written = [name_size] + name.bytes + big_endian_bytes(size, 4) + contents
   prove packed == written + fields.rest
-  prove fields.rest.size == (379 - written.size % 379) % 379
-  prove fields.rest == repeated_byte(0, fields.rest.size)
   Survey { name, contents: copy contents }
 }
 

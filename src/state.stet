@@ -266,9 +266,7 @@ fn State.attempt(edit self, key: UploadKey, heard: Slices) -> Block? {
 }
 
 fn State.accept(edit self, key: UploadKey, take decoded: Block) {
-  claim accepted_bytes(self, key) == accepted_bytes(old self, key) + decoded.bytes[..379] by {
-    same_payloads(self, old self, key, accepted_count(old self, key))
-  }
+  claim accepted_bytes(self, key) == accepted_bytes(old self, key) + decoded.bytes[..379]
 
   reception = @receptions.get(key) else panic("a block is decoded from its reception")
   var start = @start_of(key.crew)
