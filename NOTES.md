@@ -18,6 +18,7 @@
 - A packet that arrives twice is counted twice.
 - A packet gets no reply if its header can't be decoded, its size is wrong, or it can't be saved.
 - The server never gives up on a block. The sample radio stops after 60 requests in a row that get it no further.
+- A file is refused as packed wrongly if anything follows its contents but zeros to the end of that block.
 - A new crew starts with 12 slices. After a block that took more than one try, the start rises halfway to what that block took, up to 24.
 - A file may have 4 MiB. Its name is 1 to 128 bytes of UTF-8, with no slash, backslash or control character, and no dot at the start.
 - A crew may have 100 unfinished uploads, and the server 2,000.

@@ -18,7 +18,7 @@ claim never uses State.mark_delivered except [courier.deliver]
 // The saved state changes only with a request or a delivery.
 claim never uses saved_state.Database.change except [talk.save_request, courier.deliver]
 
-// A radio is told nothing but the answers to its requests.
+// Every reply is one that the claims on handle_datagram cover.
 claim never uses Udp.reply except [talk.handle_datagram]
 
 // Apart from the store, only a delivery writes a file, and nothing removes one.
