@@ -123,6 +123,28 @@ test "a crew at its own limit gives up its own abandoned upload, and not another
   expect state.uploads.has(some_key(8, 0)) and state.uploads.size() == 101
 }
 
+test "a crew isn't shut out by files that it only asked about" {
+  var state = State {}
+
+  // The radio can't hear the replies, and its file grows between one try and the next.
+  for trees in 1..=100 {
+    file = Survey { name: "plot.csv", contents: copy "oak,41\n".repeat(trees).bytes }
+    _ = state.offer(Transfer(7, file).key)
+  }
+
+  expect state.upload(Transfer(7, file_of(2))) == :received
+}
+
+test "a late copy of a refused file's last block doesn't begin the file again" {
+  var state = State {}, packed = file_of(2).pack()
+  packed[1] = '.'
+  sent = Transfer.of_packed(7, packed)
+  expect state.upload(sent) == :refused(:bad_file)
+
+  _ = state.hear(sent, 1, code.every_slice)
+  expect state.has_no_uploads()
+}
+
 // What a radio saw of one block.
 data Sent { start: Int, total: Int = 0, packets: Int = 0 }
 
