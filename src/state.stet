@@ -55,6 +55,10 @@ pub State is saved_state.Stored {
     proved require if is_valid(before) {
       every key: UploadKey { keeps_progress(after, before, key, tx.now) }
     }
+
+    proved require if is_valid(before) {
+      every key: UploadKey { earns_place(after, before, key) }
+    }
   }
 }
 
@@ -64,8 +68,15 @@ pub fn State.answer(edit self, request: Request, now: Moment) -> Answer {
   claim if is_valid(old self) { is_valid(self) }
   claim if is_valid(old self) {
     every key: UploadKey {
-      keeps_receipt(self, old self, key) and keeps_progress(self, old self, key, now)
+      keeps_receipt(self, old self, key)
+        and keeps_progress(self, old self, key, now)
+        and earns_place(self, old self, key)
     }
+  }
+
+  // A request without parity for the wanted block changes nothing, for any crew.
+  claim if is_valid(old self) and wanted_parity(old self, request) is none {
+    identical(self, old self)
   }
 
   // A file is turned away only for its size, or because it's new and there's no place for it.

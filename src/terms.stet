@@ -91,6 +91,12 @@ spec fn keeps_progress(after: State, before: State, key: UploadKey, now: Moment)
       and any heard: Slices { has_added(after, before, key, heard) })
 }
 
+// An upload takes a place only if it has something to keep there.
+spec fn earns_place(after: State, before: State, key: UploadKey) -> Bool {
+  if has_begun(before, key) or not has_begun(after, key) { return true }
+  accepted_count(after, key) > 0 or after.receptions.row(key) is not none
+}
+
 spec fn is_forgotten(after: State, before: State, key: UploadKey) -> Bool {
   after.uploads.row(key) is none and after.receptions.row(key) is none and every number: u16 {
     after.blocks.row((key, number)) is none
