@@ -38,10 +38,12 @@ const plot = Survey { name: "plot.csv", contents: copy "oak,41,18.5\n".repeat(40
 const plot_transfer = Transfer(7, plot)
 const upload = plot_transfer.key
 
-test "an offer begins one upload, however often it's repeated" {
+test "an offer is told what to send, and the upload begins with its first parity" {
   with_server(() => {
     expect ask(Request { tag: 1, upload }) == :send(0, Run { first: 0, count: 12 })
     expect ask(Request { tag: 2, upload }) == :send(0, Run { first: 0, count: 12 })
+    expect stored_rows("uploads").is_empty()
+    expect send_slices(0, 0, 6) is some(:send(0, _))
     expect stored_rows("uploads").size == 1
   })
 }

@@ -19,8 +19,11 @@ const max_uploads_per_crew = 100
 // After this long with no parity, an upload may lose its place to a new one.
 const abandoned_after = 24h * 30
 
-// A file that's on its way. Its blocks are accepted in order.
+// A file that's on its way. It begins with its first parity, and its blocks are accepted in order.
 data Upload { next_block: u16 = 0, last_heard: Moment }
+
+// Where a new upload can go.
+type Place = free | abandoned_by(UploadKey)
 
 data Receipt { received_at: Moment }
 
@@ -74,11 +77,6 @@ pub fn State.answer(edit self, request: Request, now: Moment) -> Answer {
     }
   }
 
-  // A request without parity for the wanted block changes nothing, for any crew.
-  claim if is_valid(old self) and wanted_parity(old self, request) is none {
-    identical(self, old self)
-  }
-
   // A file is turned away only for its size, or because it's new and there's no place for it.
   claim if result is :refused(:too_large) {
     request.upload.block_count > 11_068 and identical(self, old self)
@@ -89,13 +87,12 @@ pub fn State.answer(edit self, request: Request, now: Moment) -> Answer {
   }
 
   // The reply names the block that the upload has reached.
-  claim if result is :send(number, _) { is_wanted(self, request.upload, number) }
+  claim if result is :send(number, _) { number == accepted_count(self, request.upload) }
 
-  // Without parity for that block, a request leaves its upload as it is, and is asked for it again.
-  claim if is_valid(old self)
-      and has_begun(old self, request.upload)
-      and wanted_parity(old self, request) is none {
-    result is :send(_, _) and identical(self, old self)
+  // Without parity for that block, a request changes nothing, and is asked for it.
+  claim if is_valid(old self) and wanted_parity(old self, request) is none {
+    identical(self, old self)
+      and (result is :send(_, _)) == is_admitted(old self, request.upload, result)
   }
 
   // Parity for that block is decoded with all that came before. The upload moves on exactly when
@@ -203,7 +200,9 @@ pub fn State.answer(edit self, request: Request, now: Moment) -> Answer {
   if @receipts.has(key) { return :received }
   if key.block_count > survey.max_blocks { return :refused(:too_large) }
   if not @uploads.has(key) {
-    if not @make_room(key.crew, now) { return :refused(:no_room) }
+    place = @find_place(key.crew, now) else return :refused(:no_room)
+    if request.parity?.block != 0 { return :send(0, @wanted_slices(key)) }
+    @vacate(place)
     @uploads.insert(key, Upload { last_heard: now })
   }
 
@@ -222,9 +221,22 @@ pub fn State.answer(edit self, request: Request, now: Moment) -> Answer {
   :send(@next_block(key), @wanted_slices(key))
 }
 
-// Returns whether the crew can begin another upload. Nothing is forgotten while there's room, so a
-// crew can come back to its parity after any length of time.
-fn State.make_room(edit self, crew: CrewId, now: Moment) -> Bool {
+// Returns none if the crew can't begin another upload. A free place comes before an abandoned one,
+// so while there's room, a crew can come back to its parity after any length of time.
+fn State.find_place(self, crew: CrewId, now: Moment) -> Place? {
+  claim (result is some(:free)) == not is_full(self, crew)
+  claim if result is some(:abandoned_by(key)) { is_abandoned(self, key, now) }
+
+  everyone = @uploads.all().to_list()
+  own = everyone.filter(((key, _)) => key.crew == crew)
+  if own.size < max_uploads_per_crew and everyone.size < max_uploads { return :free }
+
+  rivals = if own.size >= max_uploads_per_crew { own } else { everyone }
+  (key, quietest) = rivals.min_by(((_, upload)) => upload.last_heard) else panic("it's full")
+  if now - quietest.last_heard < abandoned_after { none } else { :abandoned_by(key) }
+}
+
+fn State.vacate(edit self, place: Place) {
   claim if is_valid(old self) { is_valid(self) }
   claim identical(self, State {
     ..old self,
@@ -233,23 +245,12 @@ fn State.make_room(edit self, crew: CrewId, now: Moment) -> Bool {
     receptions: @receptions,
   })
 
-  claim every key: UploadKey {
-    is_untouched(self, old self, key)
-      or (is_abandoned(old self, key, now) and is_forgotten(self, old self, key))
+  claim match place {
+    :free => identical(self, old self)
+    :abandoned_by(key) => is_forgotten(self, old self, key) and leaves_others(self, old self, key)
   }
 
-  claim if not is_full(old self, crew) { result }
-  claim if not is_full(old self, crew) or not result { identical(self, old self) }
-
-  everyone = @uploads.all().to_list()
-  own = everyone.filter(((key, _)) => key.crew == crew)
-  if own.size < max_uploads_per_crew and everyone.size < max_uploads { return true }
-
-  rivals = if own.size >= max_uploads_per_crew { own } else { everyone }
-  (key, quietest) = rivals.min_by(((_, upload)) => upload.last_heard) else panic("it's full")
-  if now - quietest.last_heard < abandoned_after { return false }
-  @forget(key)
-  true
+  if place is :abandoned_by(key) { @forget(key) }
 }
 
 fn State.next_block(self, key: UploadKey) -> u16 {

@@ -84,16 +84,23 @@ fn some_key(crew: Int, number: Int) -> UploadKey {
   UploadKey { crew: u16(crew), digest: u64(number), block_count: 1 }
 }
 
+// Begins an upload with one slice, which is too little to decode.
+fn State.begin(edit self, key: UploadKey, now: Moment = today) -> Answer {
+  slices = Slices { run: Run { first: 0, count: 1 }, bits: List.filled(48, u8(0)) }
+  @answer(Request { tag: 0, upload: key, parity: Parity { block: 0, slices } }, now)
+}
+
 test "a crew with 100 unfinished uploads has to finish one, but other crews don't" {
   var state = State {}
   sent = Transfer(7, file_of(1))
-  expect state.offer(sent.key) is :send(_, _)
-  for i in 1..100 { expect state.offer(some_key(7, i)) is :send(_, _) }
+  expect state.hear(sent, 0, Run { first: 0, count: 6 }) is :send(_, _)
+  for i in 1..100 { expect state.begin(some_key(7, i)) is :send(_, _) }
 
   expect state.offer(some_key(7, 100)) == :refused(:no_room)
-  expect state.offer(some_key(8, 100)) is :send(_, _)
+  expect state.begin(some_key(7, 100)) == :refused(:no_room)
+  expect state.begin(some_key(8, 100)) is :send(_, _)
   expect state.upload(sent) == :received
-  expect state.offer(some_key(7, 100)) is :send(_, _)
+  expect state.begin(some_key(7, 100)) is :send(_, _)
 }
 
 test "an upload is forgotten only when its place is needed, and it has been silent for 30 days" {
@@ -101,7 +108,7 @@ test "an upload is forgotten only when its place is needed, and it has been sile
   quiet = Transfer(0, file_of(3))
   _ = state.hear(quiet, 0, code.every_slice)
   _ = state.hear(quiet, 1, Run { first: 0, count: 6 }, now: today + 2h)
-  for i in 1..2_000 { _ = state.offer(some_key(i % 50, i), now: today + 3h) }
+  for i in 1..2_000 { _ = state.begin(some_key(i % 50, i), now: today + 3h) }
 
   newcomer = some_key(99, 0)
   expect state.offer(newcomer, now: today - 24h * 365) == :refused(:no_room)
@@ -109,17 +116,20 @@ test "an upload is forgotten only when its place is needed, and it has been sile
   expect state.offer(quiet.key, now: today + 24h * 365) == :send(1, Run { first: 6, count: 1 })
 
   expect state.offer(newcomer, now: today + 24h * 30 + 2h) is :send(0, _)
+  expect state.uploads.has(quiet.key)
+  expect state.begin(newcomer, now: today + 24h * 30 + 2h) is :send(0, _)
   expect state.uploads.size() == 2_000 and not state.uploads.has(quiet.key)
-  expect state.blocks.size() == 0 and state.receptions.size() == 0
+  expect state.receptions.size() == 2_000 and not state.receptions.has(quiet.key)
+  expect state.blocks.size() == 0
 }
 
 test "a crew at its own limit gives up its own abandoned upload, and not another crew's" {
   var state = State {}
-  _ = state.offer(some_key(8, 0), now: today - 24h * 90)
-  for i in 0..100 { _ = state.offer(some_key(7, i)) }
+  _ = state.begin(some_key(8, 0), now: today - 24h * 90)
+  for i in 0..100 { _ = state.begin(some_key(7, i)) }
 
   expect state.offer(some_key(7, 100), now: today + 24h) == :refused(:no_room)
-  expect state.offer(some_key(7, 100), now: today + 24h * 30) is :send(0, _)
+  expect state.begin(some_key(7, 100), now: today + 24h * 30) is :send(0, _)
   expect state.uploads.has(some_key(8, 0)) and state.uploads.size() == 101
 }
 
