@@ -174,6 +174,22 @@ test "a file that can't be delivered waits, and doesn't hold up the others" {
   })
 }
 
+fn numbered_file(number: Int) -> Survey { Survey { name: "plot-{number}.csv", contents: [] } }
+
+fn failed_deliveries(since: scenarios.Checkpoint, crew: CrewId) -> Int {
+  since.log_lines().count(line => line.contains("couldn't deliver a file from crew {crew}:"))
+}
+
+test "a file that arrives doesn't have every waiting file tried again" {
+  with_server(() => {
+    write_file("surveys/crew-7", "This is in the way of crew 7's folder.")
+    since = checkpoint()
+    for number in 0..10 { expect send_file(7, numbered_file(number)) == :received }
+
+    expect failed_deliveries(since, 7) == 10
+  })
+}
+
 test "parity that can't be saved isn't answered" {
   with_server(() => {
     set_disk_fault(:full)
