@@ -190,6 +190,35 @@ test "a file that arrives doesn't have every waiting file tried again" {
   })
 }
 
+type Pause = Int where 0 <= it <= 90
+data Arrival { is_blocked: Bool, seconds_to_next: Pause }
+type Arrivals = List<Arrival> where it.size <= 8
+
+test "whatever else arrives, a file is tried at once, and then once a minute" (arrivals: Arrivals) {
+  with_server(() => {
+    var blocked = List<(CrewId, scenarios.Checkpoint)>()
+    for number, arrival in arrivals {
+      crew = u16(number)
+      if arrival.is_blocked {
+        write_file("surveys/crew-{crew}", "This is in the way of the crew's folder.")
+        blocked.push((crew, checkpoint()))
+      }
+
+      expect send_file(crew, numbered_file(number)) == :received
+      expect arrival.is_blocked or is_delivered(crew, numbered_file(number))
+      wait(1s * arrival.seconds_to_next)
+    }
+
+    // A file takes under a second to send, and its first retry may come at any time after that.
+    wait(1s)
+    for (crew, since) in blocked {
+      elapsed = checkpoint().at - since.at
+      retries = failed_deliveries(since, crew) - 1
+      expect (elapsed - 1_000) / 60_000 <= retries <= elapsed.ceil_div(60_000)
+    }
+  })
+}
+
 test "parity that can't be saved isn't answered" {
   with_server(() => {
     set_disk_fault(:full)
