@@ -23,5 +23,5 @@
 - A file may have 4 MiB. Its name is 1 to 128 bytes of UTF-8, with no slash, backslash or control character, and no dot at the start.
 - A crew may have 100 unfinished uploads, and the server 2,000. An upload takes its place with its first parity, so asking what to send reserves nothing.
 - A crew's file with the same name and contents as an earlier one is acknowledged at once and isn't delivered again, even if the first was removed from the folder. To send it again, rename it.
-- A file that can't be written to its folder is logged, and tried again within a minute. A crash just after writing one makes the server write it again, under the same name.
+- A file that can't be written to its folder is logged, and tried again once a minute. A crash just after writing one makes the server write it again, under the same name.
 - Names in the output folder that begin with a dot are unfinished writes.

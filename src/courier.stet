@@ -13,16 +13,24 @@ pub const file_received = tasks.Notify.new()
 
 // Runs until it's canceled.
 pub fn run(folder: Path) {
-  while not tasks.is_canceled() {
+  while not tasks.is_canceled() { run_round(folder, Clock.monotonic() + retry_interval) }
+}
+
+// Tries each file once, whether it's waiting now or arrives before `end`.
+fn run_round(folder: Path, end: MonotonicTime) {
+  var tried = Set<UploadKey>()
+  while Clock.monotonic() < end and not tasks.is_canceled() {
     seen = database.state().received_count()
     for key in database.state().outbox.all().keys() {
       if tasks.is_canceled() { return }
+      if not tried.add(key) { continue }
       deliver(folder, key) catch e {
         Log.line("couldn't deliver a file from crew {key.crew}: {e}")
       }
     }
 
-    _ = file_received.wait_until(retry_interval, () => database.state().received_count() != seen)
+    time_left = end - Clock.monotonic()
+    _ = file_received.wait_until(time_left, () => database.state().received_count() != seen)
   }
 }
 
