@@ -1,46 +1,63 @@
 // Runs the built server with less memory than its unfinished uploads take. They all have to finish.
+// By default, every place is taken by a block that has failed. slow/memory.sh has larger loads.
+import cli
+import error
 import exec
 import net
+import random
 import settings
 import tasks
+import /share/block
 import /share/code { Run }
 import /share/survey { Survey }
 import /share/transfer { Transfer }
-import /share/wire { Answer, Reply, Request }
+import /share/wire { BlockCount, Request }
+import /src/radio/link { Link }
 
 const crew_count = 20
 
-// The first is too little to decode, and the second is enough only together with it.
+// These hold fewer bits than a block has, so they can't decode.
 const too_little = Run { first: 0, count: 6 }
-const the_rest = Run { first: 6, count: 3 }
 
-fn send(socket: net.Socket, sent: Transfer, number: u16, run: Run) -> Answer {
-  request = Request { tag: 0, upload: sent.key, parity: sent.parity(number, run) }
-  _ = Udp.write(socket, request.encode())
-
-  var bytes = List<u8>()
-  _ = tasks.limit_waits(20s, () => Udp.receive(socket, edit bytes, wire.max_request_size))
-  Reply.decode(bytes)?.answer else panic("the server has stopped answering")
+data Load is cli.Cli {
+  files: Size = 100,       // how many files each crew sends
+  blocks: BlockCount = 1,  // how many blocks each file has
 }
 
-// Sends this many files from each crew, and finishes none until all have begun.
-fn fill_and_finish(port: net.Port, files: Size) {
-  each_transfer(port, files, (socket, sent) => {
-    if send(socket, sent, 0, too_little) is not :send(0, _) { panic("an upload didn't begin") }
+// Finishes no file until all of them have reached their last block.
+fn Load.fill_and_finish(self, port: net.Port) {
+  last = @blocks - 1
+  @each_transfer(port, (radio, sent) => {
+    for number in 0..last { send(edit radio, sent, number, code.every_slice) }
+
+    send(edit radio, sent, last, too_little)
   })
 
-  each_transfer(port, files, (socket, sent) => {
-    if send(socket, sent, 0, the_rest) is not :received { panic("a file wasn't received") }
+  @each_transfer(port, (radio, sent) => {
+    radio.wait = 1s  // Files that finish at once may have to wait for others to be delivered.
+    _ = radio.upload(sent)
   })
 }
 
-fn each_transfer(port: net.Port, files: Size, work: concurrent fn(net.Socket, Transfer)) {
+fn Load.each_transfer(
+  self,
+  port: net.Port,
+  work: concurrent fn(edit Link, Transfer) fails error.Error,
+) {
   _ = tasks.map_index(crew_count, crew => {
     :ok(socket) = Udp.connect("127.0.0.1", port) else panic("the server can't be reached")
-    for number in 0..files {
-      work(socket, Transfer(u16(crew), Survey { name: "plot-{number}.csv", contents: [] }))
+    var radio = Link { socket, noise: 0.0, rng: random.new(crew), wait: 20s }
+    contents = radio.rng.bytes((Int(@blocks) - 1) * block.payload_size)
+    for number in 0..@files {
+      file = Survey { name: "plot-{number}.csv", contents: copy contents }
+      work(edit radio, Transfer(u16(crew), file))
     }
   })
+}
+
+fn send(edit radio: Link, sent: Transfer, number: u16, run: Run) {
+  request = Request { tag: number, upload: sent.key, parity: sent.parity(number, run) }
+  if radio.exchange(request) is not some(:send(_, _)) { panic("the server has stopped answering") }
 }
 
 fn main() {
@@ -52,7 +69,7 @@ fn main() {
   :started(server) = exec.start(command, start) else panic("the server didn't start")
   if Exec.stream(server, :output)?.next() is none { panic("the server didn't start") }
 
-  fill_and_finish(port, files: 100)
+  cli.read<Load>("memory").fill_and_finish(port)
 
   if exec.stop(server, :term, 20s) is not :exited(0) { panic("the server didn't stop cleanly") }
 }

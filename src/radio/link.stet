@@ -38,7 +38,7 @@ pub fn Link.upload(edit self, sent: Transfer) -> Report {
 }
 
 // Returns none if no reply to this request could be read in time.
-fn Link.exchange(edit self, request: Request) -> Answer? {
+pub fn Link.exchange(edit self, request: Request) -> Answer? {
   _ = Udp.write(@socket, forest.garble(request.encode(), @noise, edit @rng))
   tasks.limit_waits(@wait, () => {
     loop {
