@@ -14,6 +14,8 @@ The project includes a radio, which flips bits in both directions as the forest 
 
 Just after the last reply, the file appears as `crew-7/plot.29e184ac2b9d7fd2.csv`. Its digest is in its name, so a new version doesn't replace an old one. `--data` holds unfinished uploads and what has been learned, so both outlast a restart. There's no sign-in, so keep the port on a network that you trust.
 
+The server needs 64 MB of memory, and more for any finished files that are waiting because their folder can't be written. Unfinished uploads are on disk, and may come to 9 GB before the store's own overhead.
+
 This is what that file of 130 blocks cost, in one run at each level of noise. Eight slices are the size of a block.
 
 | Bits flipped | Slices a block | Packets a block |

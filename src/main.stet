@@ -8,6 +8,8 @@ import net
 import serving
 import tasks
 import server/saved_state
+import server/saved_state_disk
+import server/store
 import ./courier
 import ./state { State, database }
 import ./talk
@@ -26,7 +28,8 @@ claim never uses files except [
   courier.deliver,
   io.make_folders,
   saved_state.Store,
-  saved_state.Database.open_in,
+  store.DiskReads,
+  saved_state_disk.open_in,
   saved_state.Database.attend,
 ]
 
@@ -57,7 +60,7 @@ pub fn main() {
   data: Path = options.data?.path() else "data"
   out = options.out.path()
   _serving = serving.begin()
-  with saved_state.Store = database.open_in(data) {
+  with saved_state.Store = saved_state_disk.open_in(database, data) {
     database.upkeep().run(() => serve_until_stopped(options.listen, out))
   }
 }

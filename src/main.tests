@@ -3,8 +3,9 @@ import random
 import tasks
 import server/scenarios {
   checkpoint, becomes_true, main_host, read_file_bytes, set_disk_fault, wait, power_loss, start,
-  send_sigterm, stored_rows, udp_connect_to, write_bytes, write_file,
+  send_sigterm, udp_connect_to, write_bytes, write_file,
 }
+import server/scenarios_disk { disk_store_rows }
 import /share/checksum
 import /share/code { Run }
 import /share/forest
@@ -42,9 +43,9 @@ test "an offer is told what to send, and the upload begins with its first parity
   with_server(() => {
     expect ask(Request { tag: 1, upload }) == :send(0, Run { first: 0, count: 12 })
     expect ask(Request { tag: 2, upload }) == :send(0, Run { first: 0, count: 12 })
-    expect stored_rows("uploads").is_empty()
+    expect disk_store_rows("uploads").is_empty()
     expect send_slices(0, 0, 6) is some(:send(0, _))
-    expect stored_rows("uploads").size == 1
+    expect disk_store_rows("uploads").size == 1
   })
 }
 
@@ -117,7 +118,7 @@ test "each version of a file is delivered to its crew's folder" {
     emptied = Survey { name: plot.name, contents: [] }
     expect send_file(7, plot) == :received and send_file(7, emptied) == :received
     expect is_delivered(7, plot) and is_delivered(7, emptied)
-    expect not is_delivered(8, plot) and stored_rows("outbox").is_empty()
+    expect not is_delivered(8, plot) and disk_store_rows("outbox").is_empty()
   })
 }
 
@@ -139,7 +140,7 @@ test "a last block that arrives several times at once is acknowledged each time,
     main_host().edit_disk(disk => { _ = disk.files.swap_remove(csv_path(7, plot)) })
     start([])
     expect send_slices(1, 0, 24) == :received
-    expect not is_delivered(7, plot) and stored_rows("uploads").is_empty()
+    expect not is_delivered(7, plot) and disk_store_rows("uploads").is_empty()
   })
 }
 
@@ -147,7 +148,7 @@ test "a last block that arrives several times at once is acknowledged each time,
 fn expect_delivery(name: survey.Name) {
   with_server(() => {
     expect send_file(7, Survey { name, contents: [] }) == :received
-    expect becomes_true(1s, () => stored_rows("outbox").is_empty())
+    expect becomes_true(1s, () => disk_store_rows("outbox").is_empty())
   })
 }
 

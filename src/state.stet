@@ -27,20 +27,23 @@ type Place = free | abandoned_by(UploadKey)
 
 data Receipt { received_at: Moment }
 
+// The limits allow gigabytes of unfinished uploads and any number of receipts, so those are on
+// disk.
 pub type State {
   starts: store.Table<CrewId, Start> = store.Table(),
   uploads: store.Table<UploadKey, Upload> = store.Table(),
-  blocks: store.Table<(UploadKey, u16), Block> = store.Table(),
+  blocks: store.Table<(UploadKey, u16), Block, store.OnDisk> = store.Table(),
 
   // An upload's next block, once some of it has been heard.
-  receptions: store.Table<UploadKey, Reception> = store.Table(),
+  receptions: store.Table<UploadKey, Reception, store.OnDisk> = store.Table(),
 
-  // Finished files that have yet to be delivered.
+  // Finished files that have yet to be delivered, which are usually none. This is in memory, since
+  // listing a table on disk reads all of its rows.
   pub readonly outbox: store.Table<UploadKey, Survey> = store.Table(),
 
   // These are kept for good, so that a radio that missed the last reply doesn't send its file
   // again.
-  receipts: store.Table<UploadKey, Receipt> = store.Table(),
+  receipts: store.Table<UploadKey, Receipt, store.OnDisk> = store.Table(),
 }
 
 pub State is store.Tables

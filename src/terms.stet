@@ -127,8 +127,12 @@ spec fn has_added(after: State, before: State, key: UploadKey, heard: Slices) ->
 }
 
 // What the decoder makes of the saved votes for an upload's next block, and these slices too.
-fn decode_with(state: State, key: UploadKey, heard: Slices) -> List<u8> {
-  var all = state.receptions.get(key)?.votes else Votes.new(block.size)
+spec fn decode_with(state: State, key: UploadKey, heard: Slices) -> List<u8> {
+  decode_together(state.receptions.row(key), heard)
+}
+
+fn decode_together(earlier: Reception?, heard: Slices) -> List<u8> {
+  var all = earlier?.votes else Votes.new(block.size)
   all.add(heard.run, heard.bits)
   viterbi.decode(all)
 }
