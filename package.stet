@@ -9,6 +9,10 @@ limits src/main.stet
   // The server never makes a checksum for a block, so each one that it accepts came with its own.
   nobody may use share/block.Block.seal
 
+  // A change that succeeds has been saved, which is what its reply tells the radio.
+  nobody may use saved_state.Tx.rollback
+  nobody may use saved_state.Tx.dry_run
+
 limits src/radio/main.stet
   may connect to $--to
   may read args

@@ -5,7 +5,7 @@ import server/rules
 import server/saved_state
 import /share/wire { Answer, Reply, Request }
 import ./courier
-import ./state { State, database }
+import ./state { State, bears_out, database, is_valid }
 
 // Beyond this many, datagrams wait in the socket's buffer, and radios repeat any that are dropped.
 const max_requests_at_once = 256
@@ -63,6 +63,7 @@ fn save_request(request: Request) -> Answer {
 
   database.change(rules.no_caller(), (state, tx) => {
     claim State.answer(_, request, tx.now) returned result
+    claim if is_valid(old state) { bears_out(state, old state, request, result) }
 
     state.answer(request, tx.now)
   })

@@ -4,7 +4,7 @@ part of state
 // ## The tables agree with each other
 
 // State.rules proves that every change keeps this true, so other claims may start from it.
-spec fn is_valid(state: State) -> Bool {
+pub spec fn is_valid(state: State) -> Bool {
   every key: UploadKey { has_valid_rows(state, key) } and every key: UploadKey {
     every number: u16 {
       (state.blocks.row((key, number)) is not none) == (number < accepted_count(state, key))
@@ -102,6 +102,16 @@ spec fn is_forgotten(after: State, before: State, key: UploadKey) -> Bool {
     after.blocks.row((key, number)) is none
       or (number >= accepted_count(before, key) and before.blocks.row((key, number)) is not none)
   }
+}
+
+// The state holds what `answer` tells the radio that the server has.
+pub spec fn bears_out(after: State, before: State, request: Request, answer: Answer) -> Bool {
+  key = request.upload
+  if answer is :received { return after.receipts.row(key) is not none }
+  :send(number, _) = answer else return true
+  if number != accepted_count(after, key) { return false }
+  heard = wanted_parity(before, request) else return true
+  number > accepted_count(before, key) or has_added(after, before, key, heard)
 }
 
 // ## Parity and starts
