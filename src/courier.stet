@@ -68,7 +68,13 @@ fn delivered_path(folder: Path, key: UploadKey, name: survey.Name) -> Path {
 }
 
 fn mark_delivered(key: UploadKey) {
-  database.change(rules.no_caller(), (state, _) => state.mark_delivered(key))
+  claim saved_state.Database.change.calls.size <= 1
+
+  database.change(rules.no_caller(), (state, _) => {
+    claim state.outbox.differs_only_at(old state.outbox, key)
+
+    state.mark_delivered(key)
+  })
 }
 
 // The digest goes in the name, so that a file never replaces a different one.

@@ -17,8 +17,8 @@ import ./talk
 // Only its delivery takes a file out of the outbox.
 claim never uses State.mark_delivered except [courier.deliver]
 
-// The saved state changes only with a request or a delivery.
-claim never uses saved_state.Database.change except [talk.save_request, courier.deliver]
+// The saved state changes only with a request or a delivery. Each says what it does to the outbox.
+claim never uses saved_state.Database.change except [talk.save_request, courier.mark_delivered]
 
 // Every reply is one that the claims on handle_datagram cover.
 claim never uses Udp.reply except [talk.handle_datagram]

@@ -136,11 +136,7 @@ pub fn State.answer(edit self, request: Request, now: Moment) -> Answer {
   claim (result is :received) == (@receipts.row(request.upload) is not none)
 
   // No request takes a file out of the outbox.
-  claim if is_valid(old self) {
-    every key: UploadKey {
-      (old self).outbox.row(key) is none or identical(@outbox.row(key), (old self).outbox.row(key))
-    }
-  }
+  claim if is_valid(old self) { keeps_outbox(self, old self) }
 
   // An upload's silence is counted from when it began, or from its latest parity.
   claim if @uploads.row(request.upload) is some(upload) and is_valid(old self) {

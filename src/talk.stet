@@ -5,7 +5,7 @@ import server/rules
 import server/saved_state
 import /share/wire { Answer, Reply, Request }
 import ./courier
-import ./state { State, bears_out, database, is_valid }
+import ./state { State, bears_out, database, is_valid, keeps_outbox }
 
 // Beyond this many, datagrams wait in the socket's buffer, and radios repeat any that are dropped.
 const max_requests_at_once = 256
@@ -61,9 +61,12 @@ fn save_request(request: Request) -> Answer {
     saved_state.Database<State>.change<Answer>(_, _) returned result
   }
 
+  claim saved_state.Database.change.calls.size <= 1
+
   database.change(rules.no_caller(), (state, tx) => {
     claim State.answer(_, request, tx.now) returned result
     claim if is_valid(old state) { bears_out(state, old state, request, result) }
+    claim if is_valid(old state) { keeps_outbox(state, old state) }
 
     state.answer(request, tx.now)
   })

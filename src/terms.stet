@@ -183,6 +183,12 @@ spec fn has_finished(after: State, key: UploadKey, answer: Answer, sent: [u8]) -
   }
 }
 
+pub spec fn keeps_outbox(after: State, before: State) -> Bool {
+  every key: UploadKey {
+    before.outbox.row(key) is none or identical(after.outbox.row(key), before.outbox.row(key))
+  }
+}
+
 // A receipt is written only as a file with its digest enters the outbox. From then on the receipt
 // never changes, and nor does the file while it's there.
 spec fn keeps_receipt(after: State, before: State, key: UploadKey) -> Bool {
