@@ -12,8 +12,8 @@ pub type Reception {
   pub readonly votes: Votes,
   pub readonly attempts: Size = 0,
 
-  // How far the radio has got through the slices, counting on when they begin again. A repeat of an
-  // earlier packet casts its votes, but doesn't add to this.
+  // How far the radio has got through the slices, counting on when they begin again. A packet that
+  // doesn't go on from here, such as a late copy, casts its votes but doesn't add to this.
   pub readonly slices: Size = 0,
 } where votes.bits_per_slice() == block.size + 1
 
@@ -33,6 +33,11 @@ pub fn Reception.attempt(edit self, heard: Slices) -> Block? {
   claim if result is some(accepted) { accepted.bytes == viterbi.decode(@votes) }
   claim @attempts == old @attempts + 1
   claim @slices <= old @slices + heard.run.count
+
+  // A radio that sends what it was asked for is next asked for the slices that follow.
+  claim if heard.run.first == (old self).more().first {
+    @more().first == (heard.run.first + heard.run.count) % slice_count
+  }
 
   @votes.add(heard.run, heard.bits)
   @attempts += 1
