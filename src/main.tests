@@ -230,6 +230,25 @@ test "parity that can't be saved isn't answered" {
   })
 }
 
+test "the server outlasts a bad disk, and then delivers every file that was waiting" {
+  with_server(() => {
+    since = checkpoint()
+    write_file("surveys/crew-7", "This is in the way of crew 7's folder.")
+    for number in 0..2 { expect send_file(7, numbered_file(number)) == :received }
+
+    main_host().edit_disk(disk => { _ = disk.files.swap_remove("surveys/crew-7") })
+    set_disk_fault(each(:error, :full, :slow(200s)))
+    expect send_file(8, plot) is none
+    wait(3m)
+    set_disk_fault(:ok)
+    wait(5m)
+
+    expect since.exit_codes() == [] and send_file(8, plot) == :received
+    expect is_delivered(7, numbered_file(0)) and is_delivered(7, numbered_file(1))
+    expect is_delivered(8, plot)
+  })
+}
+
 test "whatever fails, a file that was acknowledged is delivered, and no part of one is" {
   with_server(() => {
     expect send_slices(0, 0, 9) is some(:send(1, _))
