@@ -1,11 +1,11 @@
 // These tests run the real main on a simulated network, disk and clock.
+import json
 import random
 import tasks
 import server/scenarios {
-  checkpoint, becomes_true, main_host, read_file_bytes, set_disk_fault, wait, power_loss, start,
-  send_sigterm, udp_connect_to, write_bytes, write_file,
+  checkpoint, becomes_true, kill, main_host, read_file_bytes, set_disk_fault, wait, power_loss,
+  start, send_sigterm, udp_connect_to, write_bytes, write_file,
 }
-import server/scenarios_disk { disk_store_rows }
 import /share/checksum
 import /share/code { Run }
 import /share/forest
@@ -18,7 +18,35 @@ import /share/wire { CrewId, Answer, Parity, Reply, Request }
 with scenarios
 
 fn with_server(scene: fn()) {
-  scenarios.run(main, settings: ["--listen", "127.0.0.1:8090", "--out", "surveys"], scene)
+  scenarios.run(
+    main,
+    settings: ["--listen", "127.0.0.1:8090", "--out", "surveys"],
+    other_programs: _ => print_row_counts(),
+    scene,
+  )
+}
+
+data RowCounts { uploads: Int, outbox: Int }
+RowCounts is json.Json
+
+fn print_row_counts() -> u8 {
+  with saved_state.Store = saved_state_disk.open_in(database, "data") {
+    saved = database.state()
+    Console.print(json.encode(RowCounts {
+      uploads: saved.uploads.size(),
+      outbox: saved.outbox.size(),
+    }))
+  }
+
+  0
+}
+
+// Restarts the server, and counts the rows that it had saved.
+fn saved_rows() -> RowCounts {
+  kill()
+  printed = main_host().run_command("", program: "count-rows").stdout
+  start([])
+  json.decode<RowCounts>(printed)
 }
 
 // Sends a datagram from the named radio, and returns the one that comes back, if any.
@@ -43,9 +71,9 @@ test "an offer is told what to send, and the upload begins with its first parity
   with_server(() => {
     expect ask(Request { tag: 1, upload }) == :send(0, Run { first: 0, count: 12 })
     expect ask(Request { tag: 2, upload }) == :send(0, Run { first: 0, count: 12 })
-    expect disk_store_rows("uploads").is_empty()
+    expect saved_rows().uploads == 0
     expect send_slices(0, 0, 6) is some(:send(0, _))
-    expect disk_store_rows("uploads").size == 1
+    expect saved_rows().uploads == 1
   })
 }
 
@@ -118,7 +146,7 @@ test "each version of a file is delivered to its crew's folder" {
     emptied = Survey { name: plot.name, contents: [] }
     expect send_file(7, plot) == :received and send_file(7, emptied) == :received
     expect is_delivered(7, plot) and is_delivered(7, emptied)
-    expect not is_delivered(8, plot) and disk_store_rows("outbox").is_empty()
+    expect not is_delivered(8, plot) and saved_rows().outbox == 0
   })
 }
 
@@ -140,7 +168,7 @@ test "a last block that arrives several times at once is acknowledged each time,
     main_host().edit_disk(disk => { _ = disk.files.swap_remove(csv_path(7, plot)) })
     start([])
     expect send_slices(1, 0, 24) == :received
-    expect not is_delivered(7, plot) and disk_store_rows("uploads").is_empty()
+    expect not is_delivered(7, plot) and saved_rows().uploads == 0
   })
 }
 
@@ -148,7 +176,8 @@ test "a last block that arrives several times at once is acknowledged each time,
 fn expect_delivery(name: survey.Name) {
   with_server(() => {
     expect send_file(7, Survey { name, contents: [] }) == :received
-    expect becomes_true(1s, () => disk_store_rows("outbox").is_empty())
+    wait(1s)
+    expect saved_rows().outbox == 0
   })
 }
 

@@ -27,11 +27,10 @@ type Place = free | abandoned_by(UploadKey)
 
 data Receipt { received_at: Moment }
 
-// The limits allow gigabytes of unfinished uploads and any number of receipts, so those are on
-// disk.
+// The limits allow gigabytes of blocks and parity and any number of receipts, so those are on disk.
 pub type State {
   starts: store.Table<CrewId, Start> = store.Table(),
-  uploads: store.Table<UploadKey, Upload> = store.Table(),
+  pub readonly uploads: store.Table<UploadKey, Upload> = store.Table(),
   blocks: store.Table<(UploadKey, u16), Block, store.OnDisk> = store.Table(),
 
   // An upload's next block, once some of it has been heard.
