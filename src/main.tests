@@ -104,6 +104,48 @@ test "a crew's start outlasts a restart" {
   })
 }
 
+// This takes three blocks.
+const ridge_transfer = Transfer(7, Survey { name: "ridge.csv", contents: List.filled(900, u8(1)) })
+
+fn send_ridge(number: u16, first: code.SliceNumber, count: code.SliceCount) -> Answer? {
+  parity = ridge_transfer.parity(number, Run { first, count })
+  ask(Request { tag: 1, upload: ridge_transfer.key, parity })
+}
+
+test "a block that decodes at once from slices out of turn doesn't lower the start" {
+  (first, count) = each((1, 24), (12, 12))
+  with_server(() => {
+    expect send_ridge(0, first, count) == :send(1, Run { first: 0, count: 12 })
+  })
+}
+
+test "slices that came out of turn count toward what a block took, even after a restart" {
+  (early, asked, late) = each(((18, 6), 0, (0, 18)), ((0, 6), 6, (7, 17)))
+  restarts = each(false, true)
+  with_server(() => {
+    expect send_ridge(0, early.0, early.1) == :send(0, Run { first: asked, count: 1 })
+    if restarts {
+      kill()
+      start([])
+    }
+
+    expect send_ridge(0, late.0, late.1) == :send(1, Run { first: 0, count: 18 })
+
+    // Slices out of turn don't lower a start that was learned, either.
+    expect send_ridge(1, 1, 24) == :send(2, Run { first: 0, count: 18 })
+  })
+}
+
+test "slices that arrive twice count once toward what a block took" {
+  with_server(() => {
+    for _ in 0..2 {
+      expect send_ridge(0, 0, 6) == :send(0, Run { first: 6, count: 1 })
+    }
+
+    expect send_ridge(0, 6, 8) == :send(1, Run { first: 0, count: 13 })
+  })
+}
+
 test "parity for another block doesn't disturb the one that's wanted" {
   with_server(() => {
     expect send_slices(1, 0, 24) is some(:send(0, Run { first: 0, .. }))
