@@ -172,6 +172,18 @@ pub fn State.answer(edit self, request: Request, now: Moment) -> Answer {
     }
   }
 
+  // A start falls by more than one only as a block of the crew's own decodes from a single packet,
+  // and never below what that packet held.
+  claim every crew: CrewId {
+    if start_slices(self, crew) < start_slices(old self, crew) - 1 {
+      crew == request.upload.crew
+        and attempt_count(old self, request.upload) == 0
+        and wanted_parity(old self, request) is some(heard)
+        and checksum.passes(decode_with(old self, request.upload, heard))
+        and start_slices(self, crew) >= heard.run.count
+    }
+  }
+
   // While the server goes on asking for a block, it keeps the parity that it had, and adds the new.
   claim if result is :send(number, _) and is_wanted(old self, request.upload, number) {
     if request.parity is some(parity) and parity.block == number {

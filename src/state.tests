@@ -206,3 +206,49 @@ test "as the forest changes, a block that decodes at once is never followed by a
     if blocks[i - 1].packets == 1 { expect blocks[i].start <= blocks[i - 1].start }
   }
 }
+
+// ## Learning against a plain model
+
+// How far the runs get through the slices, if only those that go on from there are counted.
+fn slices_in_turn(runs: [Run]) -> Int {
+  var count = 0
+  for run in runs {
+    if run.first == count % 24 { count += run.count }
+  }
+
+  count
+}
+
+fn slices_taken(runs: [Run]) -> Int {
+  numbers = runs.flat_map(run => List.filled_by(run.count, i => (run.first + i) % 24))
+  max(slices_in_turn(runs), Set.of(numbers).size)
+}
+
+data Packet { run: Run, is_in_turn: Bool, is_noisy: Bool }
+type Packets = List<Packet> where it.size <= 16
+
+test "whatever slices arrive, a start is learned from what each block took" (packets: Packets) {
+  sent = Transfer(7, file_of(17))
+  var state = State {}, rng = random.new(1), start = Start.new()
+  var number: u16 = 0, runs = List<Run>()
+  for packet in packets {
+    first = if packet.is_in_turn { slices_in_turn(runs) % 24 } else { packet.run.first }
+    run = Run { ..packet.run, first }
+    runs.push(run)
+    var parity = sent.parity(number, run) else panic("the file has more blocks than are sent")
+    if packet.is_noisy {
+      parity.slices.bits = forest.garble(parity.slices.bits, 0.1, edit rng)
+    }
+
+    answer = state.answer(Request { tag: 0, upload: sent.key, parity }, today)
+    if answer is :send(asked, _) and asked == number {
+      count = slices_in_turn(runs)
+      expect answer == :send(number, Run { first: count % 24, count: (count / 8).clamp(1, 7) })
+    } else {
+      start.learn(runs.size, slices_taken(runs))
+      number += 1
+      runs.clear()
+      expect answer == :send(number, Run { first: 0, count: start.slices })
+    }
+  }
+}
