@@ -17,7 +17,8 @@
 
 ## Other rules
 - A file's blocks are taken in order. Parity for any other block is ignored, and the reply says which is wanted.
-- Slices that don't begin where the server asked are used in decoding, but aren't counted as sent. So they may be asked for again, and the crew's start may come out too low.
+- Slices that don't begin where the server asked are used in decoding, but don't change what's asked for next. So they may be asked for again.
+- For learning a start, what a block took is the greater of two counts: the slices that came in turn, and the different slices that arrived, which are 24 at most. Slices that were saved before the second count was kept are only in the first.
 - A refusal isn't remembered. A radio that misses one and asks again is told to send the file from its start.
 - A packet gets no reply if its header can't be decoded, its size is wrong, or it can't be saved.
 - The server never gives up on a block. The sample radio stops after 60 requests in a row that get it no further.

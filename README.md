@@ -55,7 +55,7 @@ A radio begins with a header whose last three fields are 0, which asks what to s
 **Proved,** for each of the rules in NOTES.md:
 1. **Checksums.** An upload moves on exactly when the decoded bytes pass their checksum. Those bytes are the block that's saved, and it stays as it is until the upload ends.
 2. **Parity.** Each attempt at a block decodes the sum of every packet that was saved for it since it became the wanted one. Nothing but parity for that block begins or changes an upload, with one exception: it may be forgotten if it has had none for 30 days, and a new upload finds the server or its own crew full.
-3. **Starts.** A block that hasn't been tried is asked for with its crew's start. That rises only when a block of the crew's own is accepted after a failed attempt.
+3. **Starts.** A block that hasn't been tried is asked for with its crew's start. That rises only when a block of the crew's own is accepted after a failed attempt. It falls by more than one only when a block decodes from a single packet, and then not below the number of slices in that packet, whichever they were.
 4. **A little more.** After a failed attempt, the server asks for one slice, or for at most an eighth of what it has received. That's always less than the size of the block. If the radio sent the slices that it was asked for, these are the ones that follow.
 5. **The right file.** A file goes in the outbox exactly when its accepted blocks, in order, are that file as the protocol packs it, and have the digest that the radio gave. Before its last block, an upload is refused only if it has too many blocks, or if it's new and the server or its crew is full.
 6. **No lost file.** A radio is told that its file has arrived only after a file with that digest was saved in the outbox. It stays there unchanged until a durable write of its contents has succeeded. Taking it out changes nothing else that's saved, and the server never removes a delivered file.
@@ -71,7 +71,7 @@ A radio begins with a header whose last three fields are 0, which asks what to s
 **Only tested:**
 - The decoder finds the message that best fits what was heard.
 - Packets, checksums and digests are as described above, and packets read back as they were written. The names that are allowed are those in NOTES.md.
-- A crew's start comes down from the fourth first-try block in a row, and settles near what its forest needs.
+- A crew's start comes down from the fourth first-try block in a row, and settles near what its forest needs. What a block took is counted as NOTES.md says.
 - Requests get replies, and mixed uploads agree with a plain model. Parity and starts outlast a power failure.
 - A file in the outbox does get delivered, whole and despite crashes and disk faults, to its crew's folder and under a name that no other version has. One that can't be is tried once a minute.
 - Whether a finished upload that's refused gets kind 3 or 4.

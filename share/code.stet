@@ -14,6 +14,27 @@ pub type SliceCount = Int where 1 <= it <= slice_count
 // Slices that are sent together. Slice 0 follows the last one.
 pub data Run { first: SliceNumber, count: SliceCount }
 
+pub spec fn Run.has(self, number: SliceNumber) -> Bool {
+  @first <= number < @first + @count or number + slice_count < @first + @count
+}
+
+pub fn Run.numbers(self) -> Set<SliceNumber> {
+  claim result.size == @count
+  claim every number: SliceNumber { result.has(number) == @has(number) }
+
+  var numbers = Set<SliceNumber>()
+  for done in 0..@count {
+    invariant numbers.size == done
+    invariant every number: SliceNumber {
+      numbers.has(number) == ((number - @first).floor_mod(slice_count) < done)
+    }
+
+    numbers.add((@first + done) % slice_count)
+  }
+
+  numbers
+}
+
 pub const every_slice = Run { first: 0, count: slice_count }
 
 // Each has a 1 for the bits that it mixes, with the newest bit highest.

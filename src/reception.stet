@@ -2,7 +2,7 @@
 import server/store
 import /share/block { Block, Slices }
 import /share/checksum
-import /share/code { Run, slice_count }
+import /share/code { Run, SliceNumber, slice_count }
 import /share/viterbi
 import /share/votes { Votes }
 
@@ -15,12 +15,15 @@ pub type Reception {
   // How far the radio has got through the slices, counting on when they begin again. A packet that
   // doesn't go on from here, such as a late copy, casts its votes but doesn't add to this.
   pub readonly slices: Size = 0,
+
+  // The slices that have arrived, whether or not they came in turn.
+  pub readonly arrived: Set<SliceNumber> = Set(),
 } where votes.bits_per_slice() == block.size + 1
 
 pub Reception is store.Row
 
 pub fn Reception.new() -> Reception {
-  claim result.attempts == 0 and result.slices == 0
+  claim result.attempts == 0 and result.slices == 0 and result.arrived.is_empty()
   claim every tally in result.votes.tallies { tally == 0 }
 
   Reception { votes: Votes.new(block.size) }
@@ -33,6 +36,10 @@ pub fn Reception.attempt(edit self, heard: Slices) -> Block? {
   claim if result is some(accepted) { accepted.bytes == viterbi.decode(@votes) }
   claim @attempts == old @attempts + 1
   claim @slices <= old @slices + heard.run.count
+  claim @slices_used() >= heard.run.count
+  claim every number: SliceNumber {
+    @arrived.has(number) == ((old @arrived).has(number) or heard.run.has(number))
+  }
 
   // A radio that sends what it was asked for is next asked for the slices that follow.
   claim if heard.run.first == (old self).more().first {
@@ -42,8 +49,12 @@ pub fn Reception.attempt(edit self, heard: Slices) -> Block? {
   @votes.add(heard.run, heard.bits)
   @attempts += 1
   if heard.run.first == @slices % slice_count { @slices += heard.run.count }
+  @arrived.add_all(heard.run.numbers())
   Block.check(viterbi.decode(@votes))
 }
+
+// What the block has taken so far, which its crew's start is learned from.
+pub fn Reception.slices_used(self) -> Size { max(@slices, @arrived.size) }
 
 // The slices to ask for after a failed attempt. Asking for one at a time would waste none, but each
 // request costs nearly three slices of header and reply, so the steps grow for a stubborn block.

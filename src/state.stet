@@ -280,6 +280,7 @@ fn State.attempt(edit self, key: UploadKey, heard: Slices) -> Block? {
   claim (result is not none) == checksum.passes(decode_with(old self, key, heard))
   claim if result is some(accepted) { accepted.bytes == decode_with(old self, key, heard) }
   claim attempt_count(self, key) == attempt_count(old self, key) + 1
+  claim used_count(self, key) >= heard.run.count
 
   var reception = @receptions.get(key) else Reception.new()
   decoded = reception.attempt(heard)
@@ -289,10 +290,34 @@ fn State.attempt(edit self, key: UploadKey, heard: Slices) -> Block? {
 
 fn State.accept(edit self, key: UploadKey, take decoded: Block) {
   claim accepted_bytes(self, key) == accepted_bytes(old self, key) + decoded.bytes[..379]
+  claim identical(self, State {
+    ..old self,
+    starts: @starts,
+    uploads: @uploads,
+    blocks: @blocks,
+    receptions: @receptions,
+  })
+
+  claim leaves_others(self, old self, key) and @receptions.row(key) is none
+  claim @blocks.differs_only_at(old @blocks, (key, accepted_count(old self, key)))
+  claim (old @uploads).row(key) is some(was)
+    and @uploads.row(key) is some(upload)
+    and upload.next_block == was.next_block + 1
+    and upload.last_heard == was.last_heard
+    and (old @blocks).row((key, was.next_block)) is none
+    and @blocks.row((key, was.next_block))?.bytes == decoded.bytes
+
+  claim @starts.differs_only_at(old @starts, key.crew)
+  claim if attempt_count(old self, key) == 1 {
+    before = start_slices(old self, key.crew)
+    min(before - 1, used_count(old self, key)) <= start_slices(self, key.crew) <= before
+  } else {
+    start_slices(self, key.crew) >= start_slices(old self, key.crew)
+  }
 
   reception = @receptions.get(key) else panic("a block is decoded from its reception")
   var start = @start_of(key.crew)
-  start.learn(reception.attempts, reception.slices)
+  start.learn(reception.attempts, reception.slices_used())
   @starts.put(key.crew, start)
 
   number = @next_block(key)

@@ -120,6 +120,10 @@ spec fn attempt_count(state: State, key: UploadKey) -> Int {
   state.receptions.row(key)?.attempts else 0
 }
 
+spec fn used_count(state: State, key: UploadKey) -> Int {
+  state.receptions.row(key)?.slices_used() else 0
+}
+
 spec fn start_slices(state: State, crew: CrewId) -> Int { state.starts.row(crew)?.slices else 12 }
 
 spec fn is_wanted(state: State, key: UploadKey, number: u16) -> Bool {
