@@ -1,5 +1,5 @@
 #!/bin/sh
-# Runs test/backlog.sh at full size, in 64 MB. Run it from the project's top.
+# Runs test/backlog.sh in 64 MB, with each shape of backlog. Run it from the project's top.
 set -e
 
 stet build
@@ -13,4 +13,6 @@ trap 'rm -r "$folder"' EXIT
 load() { (cd "$(mktemp -d "$folder/load.XXXXXX")" && env "$@" "$backlog"); }
 
 load FILES=100 SIZE=1048576
+load FILES=1 SIZE=4194304 BLOCKED="$(seq 10 29)"
+load FILES=600 SIZE=30000 BLOCKED="$(seq 10 14)"
 echo "passed"

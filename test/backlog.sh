@@ -1,13 +1,14 @@
 #!/bin/sh
-# Runs the built server with more waiting for a blocked folder than it has memory for. Uploads have
-# to go on, even after a kill, and every file has to arrive once the folder is mended.
+# Runs the built server with more waiting for blocked folders than it has memory for. Uploads have
+# to go on, even after a kill, and every file has to arrive once the folders are mended.
 # slow/backlog.sh has larger loads.
 set -e
 
 : "${MEMORY:=32M}"
-: "${FILES:=72}"      # how many files crew 7 sends
+: "${BLOCKED:=7}"     # the crews whose folders are blocked
+: "${FILES:=72}"      # how many files each of them sends
 : "${SIZE:=262144}"   # the size of each
-: "${LARGE:=262144}"  # the size of the file that crew 8 sends next
+: "${LARGE:=262144}"  # the size of the files that crew 8 sends before the kill, and after the mend
 : "${RESTART:=yes}"   # whether to restart after the mend, which saves waiting for the next try
 
 start() {
@@ -39,14 +40,16 @@ expect_delivered() {
 }
 
 mkdir surveys
-echo "This is in the way of the crew's folder." >surveys/crew-7
+for crew in $BLOCKED; do echo "This is in the way of the crew's folder." >"surveys/crew-$crew"; done
 start
 trap 'kill $server 2>/dev/null || true' EXIT
 
 radios=
-for radio in $(seq 6); do
-  for number in $(seq "$radio" 6 "$FILES"); do upload 7 "plot-$number" "$SIZE"; done &
-  radios="$radios $!"
+for crew in $BLOCKED; do
+  for radio in $(seq 6); do
+    for number in $(seq "$radio" 6 "$FILES"); do upload "$crew" "plot-$number" "$SIZE"; done &
+    radios="$radios $!"
+  done
 done
 for radio in $radios; do wait "$radio"; done
 
@@ -57,12 +60,16 @@ start
 upload 8 after-crash "$SIZE"
 expect_delivered 8 10
 
-rm surveys/crew-7
+for crew in $BLOCKED; do rm "surveys/crew-$crew"; done
 if [ "$RESTART" = yes ]; then
   crash
   start
 fi
-expect_delivered 7 120
+upload 8 after-mend "$LARGE"
+for crew in $BLOCKED 8; do expect_delivered "$crew" 120; done
+
+# A radio repeats a request that ran out of memory, so only the log shows that one did.
+if grep -E 'task stopped|memory is full' server.log; then exit 1; fi
 
 kill $server
 wait $server
