@@ -17,13 +17,10 @@ import /share/wire { CrewId, Answer, Parity, Reply, Request }
 
 with scenarios
 
+const arguments: [Str] = ["--listen", "127.0.0.1:8090", "--out", "surveys"]
+
 fn with_server(scene: fn()) {
-  scenarios.run(
-    main,
-    settings: ["--listen", "127.0.0.1:8090", "--out", "surveys"],
-    other_programs: _ => print_row_counts(),
-    scene,
-  )
+  scenarios.run(main, settings: arguments, other_programs: _ => print_row_counts(), scene)
 }
 
 data RowCounts { uploads: Int, outbox: Int }
@@ -347,6 +344,47 @@ test "the server stops promptly when it's told to" {
     since = checkpoint()
     send_sigterm()
     expect since.exit_codes() == [0] and checkpoint().at - since.at < 1000
+  })
+}
+
+// ## Data from an earlier version
+
+// The server wrote this folder when it kept each waiting file in one row. `old_file` is waiting for
+// crew 7, whose `numbered_file(0)` has had slices 0 to 5 of its only block.
+const old_data = embed "../test/old-data/"
+const old_file = Survey { name: "old.csv", contents: List.filled_by(30_000, i => u8.wrap(i / 7)) }
+
+// The scene has to start the server.
+fn with_old_data(scene: fn()) {
+  paths = old_data.map(((name, _)) => "data/{name}")
+  files = List.filled_by(paths.size, i => (paths[i][..], old_data[i].1[..]))
+  scenarios.run(main, autostart: false, settings: arguments, files: files, scene)
+}
+
+test "an earlier version's waiting file is delivered, and its half-heard block is finished" {
+  with_old_data(() => {
+    start([])
+    expect is_delivered(7, old_file)
+    expect ask(Request { tag: 1, upload: Transfer(7, old_file).key }) == :received
+
+    half = Transfer(7, numbered_file(0))
+    expect ask(Request { tag: 2, upload: half.key }) == :send(0, Run { first: 6, count: 1 })
+    parity = half.parity(0, Run { first: 6, count: 6 })
+    expect ask(Request { tag: 3, upload: half.key, parity }) == :received
+    expect is_delivered(7, numbered_file(0))
+  })
+}
+
+test "whatever fails in the first start on an earlier version's data, its file is delivered" {
+  with_old_data(() => {
+    simulate(() => {
+      start([])
+      wait(1s)
+    })
+
+    power_loss()
+    start([])
+    expect is_delivered(7, old_file)
   })
 }
 

@@ -1,0 +1,1 @@
+	¨|öõw~>À6ÿÄ¬òm•èÜË×H4´CÚwØ,
