@@ -5,7 +5,6 @@
 - **What do the radios send?** The spec names no code or packet format, so this project defines both. It takes each datagram to be one radio packet, with its bits as they were heard and no measure of how sure each one is. A packet whose header is beyond repair is dropped with its parity, which happens to a fifth of them when 12% of bits are flipped. Worse forests would need a longer header.
 - **Must parity be kept forever?** Rule 2 has no end, but the server's room does. So if a new upload finds no place, the one that has gone longest without parity is forgotten, provided that's 30 days or more. If its crew comes back, the file starts over. The days are by the server's clock, so setting that forward shortens them. The alternative is never to forget, and to refuse new uploads instead.
 - **Do the gateways repeat packets?** A packet that arrives twice is counted twice, errors and all. The block still decodes, but with 5% of bits flipped it takes 20 slices in place of 18, and 28 if its first packet came five times. If that's common, the server should remember packets and drop exact copies.
-- **Should a crew whose folder can't be written be refused?** Its files are acknowledged, and wait in memory. If they fill it, no crew can upload until the folder is mended, though nothing is lost. The alternative is a limit on each crew's waiting files.
 
 ## Rules that must always hold
 1. A block is accepted only when its decoded bytes pass their checksum.
@@ -13,7 +12,8 @@
 3. A crew whose recent blocks all decoded on the first try is never told to start with more.
 4. When a block fails, the crew is asked for only a little more parity, and not for the whole block again.
 5. A delivered file is exactly the file that the crew sent.
-6. Once a crew is told that its file has arrived, that file is never lost.
+6. Once a crew is told that its file has arrived, that file is never lost, and is delivered exactly as sent.
+7. The size of the files waiting for delivery never stops an upload while the data folder has room.
 
 ## Other rules
 - A file's blocks are taken in order. Parity for any other block is ignored, and the reply says which is wanted.
@@ -27,5 +27,6 @@
 - A file may have 4 MiB. Its name is 1 to 128 bytes of UTF-8, with no slash, backslash, control character, line or paragraph separator or mark that changes the direction of text, and no dot at the start.
 - A crew may have 100 unfinished uploads, and the server 2,000. An upload takes its place with its first parity, so asking what to send reserves nothing.
 - A crew's file with the same name and contents as an earlier one is acknowledged at once and isn't delivered again, even if the first was removed from the folder. To send it again, rename it.
+- A file is acknowledged whether or not its crew's folder can be written, and there's no limit on how many may wait.
 - A file that can't be written to its folder is logged, and tried again once a minute. A crash just after writing one makes the server write it again, under the same name.
 - Names in the output folder that begin with a dot are unfinished writes.

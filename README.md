@@ -14,7 +14,9 @@ The project includes a radio, which flips bits in both directions as the forest 
 
 Just after the last reply, the file appears as `crew-7/plot.29e184ac2b9d7fd2.csv`. Its digest is in its name, so a new version doesn't replace an old one. `--data` holds unfinished uploads and what has been learned, so both outlast a restart. There's no sign-in, so keep the port on a network that you trust.
 
-The server needs 64 MB of memory, and more for any finished files that are waiting because their folder can't be written. Unfinished uploads are on disk, and may come to 9 GB before the store's own overhead.
+The server needs 64 MB of memory. That covers 20,000 finished files that are waiting because their folder can't be written, whatever their sizes, and each one beyond that needs up to 1 KB more. Their contents stay in the data folder, and are read 16 KiB at a time for delivery. Unfinished uploads are there too, and may come to 9 GB before the store's own overhead.
+
+Earlier versions kept waiting files in memory. The first start on their data moves those files to disk before it listens, so that one start needs as much memory as the earlier version did, and room in the data folder for a second copy of them. Back the folder up first, since an earlier version can't open it afterward.
 
 This is what that file of 130 blocks cost, in one run at each level of noise. Eight slices are the size of a block.
 
@@ -58,11 +60,12 @@ A radio begins with a header whose last three fields are 0, which asks what to s
 3. **Starts.** A block that hasn't been tried is asked for with its crew's start. That rises only when a block of the crew's own is accepted after a failed attempt. It falls by more than one only when a block decodes from a single packet, and then not below the number of slices in that packet, whichever they were.
 4. **A little more.** After a failed attempt, the server asks for one slice, or for at most an eighth of what it has received. That's always less than the size of the block. If the radio sent the slices that it was asked for, these are the ones that follow.
 5. **The right file.** A file goes in the outbox exactly when its accepted blocks, in order, are that file as the protocol packs it, and have the digest that the radio gave. Before its last block, an upload is refused only if it has too many blocks, or if it's new and the server or its crew is full.
-6. **No lost file.** A radio is told that its file has arrived only after a file with that digest was saved in the outbox. It stays there unchanged until a durable write of its contents has succeeded. Taking it out changes nothing else that's saved, and the server never removes a delivered file.
+6. **No lost file.** A radio is told that its file has arrived only after a file with that digest was saved in the outbox. It stays there unchanged until each piece of its contents has been written in turn, and a durable save has succeeded. Taking it out removes its blocks and changes nothing else that's saved, and the server never removes a delivered file.
 
 **Where the proofs stop:**
 - They're about calls that return. A request that panicked would save nothing, and get no reply.
 - They assume that Stet's store and file calls work as documented (its tables on disk are still experimental), and that the data was written by this server, starting from none.
+- A claim can't see a piece being handed to the file that's being saved, so that one call is only tested.
 - Time is the server's clock, so setting that forward can make an upload look abandoned.
 - That the accepted blocks are the ones that the radio sent rests on the CRC-32 and the 64-bit digest. Those catch noise, but not forgery.
 
@@ -74,7 +77,9 @@ A radio begins with a header whose last three fields are 0, which asks what to s
 - A crew's start comes down from the fourth first-try block in a row, and settles near what its forest needs. What a block took is counted as NOTES.md says.
 - Requests get replies, and mixed uploads agree with a plain model. Parity and starts outlast a power failure.
 - A file in the outbox does get delivered, whole and despite crashes and disk faults, to its crew's folder and under a name that no other version has. One that can't be is tried once a minute.
+- An earlier version's data opens, and its waiting file is moved and delivered, despite crashes and disk faults.
 - Whether a finished upload that's refused gets kind 3 or 4.
 - The limits in NOTES.md are enforced, and the right upload gives up its place.
 - The largest file arrives alongside twenty noisy crews on real sockets.
 - Uploads that fill every place all finish in 64 MB. So do twenty of 4 MiB at once, in slow/memory.sh, which takes minutes and is run by hand.
+- Waiting files don't stop uploads (rule 7). The gate tries 18 MiB of them in 32 MB. slow/backlog.sh, also run by hand, tries up to 100 MiB in 64 MB, in files of several sizes.

@@ -6,9 +6,6 @@ limits src/main.stet
   may read $BACKUP_SENT
   may edit $--data, data, $--out
 
-  // The server never makes a checksum for a block, so each one that it accepts came with its own.
-  nobody may use share/block.Block.seal
-
   // A change that succeeds has been saved, which is what its reply tells the radio.
   nobody may use saved_state.Tx.rollback
   nobody may use saved_state.Tx.dry_run

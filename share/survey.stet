@@ -26,6 +26,9 @@ pub spec fn packing(file: Survey) -> [u8] {
   fields + repeated_byte(0, (379 - fields.size % 379) % 379)
 }
 
+// Where the contents begin in a packed file with that name.
+pub fn contents_offset(name: Name) -> Size { 1 + name.size + 4 }
+
 pub fn Survey.pack(self) -> List<u8> {
   claim result == packing(self)
 

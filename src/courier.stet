@@ -3,9 +3,10 @@ import io
 import tasks
 import server/rules
 import server/saved_state
+import server/store
 import /share/survey { Survey }
 import /share/wire { UploadKey }
-import ./state { State, database }
+import ./state { State, database, is_waiting, keeps_waiting, piece_of }
 
 const retry_interval = 1m
 
@@ -21,7 +22,7 @@ fn run_round(folder: Path, end: MonotonicTime) {
   var tried = Set<UploadKey>()
   while Clock.monotonic() < end and not tasks.is_canceled() {
     seen = database.state().received_count()
-    for key in database.state().outbox.all().keys() {
+    for key in database.state().waiting.all().keys() {
       if tasks.is_canceled() { return }
       if not tried.add(key) { continue }
       deliver(folder, key) catch e {
@@ -38,28 +39,53 @@ fn run_round(folder: Path, end: MonotonicTime) {
 fn deliver(folder: Path, key: UploadKey) {
   // A file leaves the outbox only once its contents are safely saved in its crew's folder.
   claim before State.mark_delivered(_, marked) {
-    marked == key and any waiting_file(_, asked) returned file {
-      asked == key and any io.save(path, contents, durable) returned _ {
-        path == delivered_path(folder, key, file.name) and contents == file.contents and durable
-      }
+    marked == key and any write_contents(read_from, asked, _) returned _ {
+      asked == key
+        and read_from.waiting.row(key) is some(label)
+        and any io.save_with(path, durable, _) returned _ {
+          path == delivered_path(folder, key, label.name) and durable
+        }
     }
   }
 
-  claim io.save.calls.size <= 1
-  claim never uses files except [io.make_folders, io.save, saved_state.Store]
+  claim write_contents.calls.size <= 1
+  claim io.save_with.calls.size <= 1
+  claim never uses files except [io.make_folders, io.save_with, saved_state.Store, store.DiskReads]
 
-  file = waiting_file(database.state(), key)
+  saved = database.state()
+  label = saved.label(key)
   io.make_folders(crew_folder(folder, key))
-  io.save(delivered_path(folder, key, file.name), file.contents)
+  io.save_with(delivered_path(folder, key, label.name), add => write_contents(saved, key, add))
   mark_delivered(key)
-  Log.line("delivered {delivered_name(file.name, key.digest)} from crew {key.crew}")
+  Log.line("delivered {delivered_name(label.name, key.digest)} from crew {key.crew}")
 }
 
-fn waiting_file(saved: State, key: UploadKey) -> Survey {
-  claim saved.outbox.row(key) == result
+fn write_contents(saved: Frozen<State>, key: UploadKey, add: fn([u8]) fails io.Error) {
+  // It writes each of the file's pieces in turn, and succeeds only if it has written them all.
+  claim before write_piece(piece, _) {
+    every file: Survey {
+      if is_waiting(saved, key, file) { piece == piece_of(file, write_piece.calls.size) }
+    }
+  }
 
-  saved.outbox.get(key) else panic("only the courier empties the outbox")
+  claim if succeeds {
+    write_piece.calls.size == saved.waiting.row(key)?.piece_count() and write_piece never failed
+  }
+
+  for number in 0..saved.label(key).piece_count() {
+    invariant write_piece.calls.size == number
+
+    piece = store.read_state(copy saved, state => state.piece(key, number))
+    prove every file: Survey {
+      if is_waiting(saved, key, file) { piece == piece_of(file, number) }
+    }
+
+    write_piece(piece, add)
+  }
 }
+
+// A claim can't ask about the calls of `add` itself.
+fn write_piece(piece: [u8], add: fn([u8]) fails io.Error) { add(piece) }
 
 fn crew_folder(folder: Path, key: UploadKey) -> Path { "{folder}/crew-{key.crew}" }
 
@@ -71,7 +97,7 @@ fn mark_delivered(key: UploadKey) {
   claim saved_state.Database.change.calls.size <= 1
 
   database.change(rules.no_caller(), (state, _) => {
-    claim state.outbox.differs_only_at(old state.outbox, key)
+    claim every other: UploadKey { other == key or keeps_waiting(state, old state, other) }
 
     state.mark_delivered(key)
   })

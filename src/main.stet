@@ -10,15 +10,26 @@ import tasks
 import server/saved_state
 import server/saved_state_disk
 import server/store
+import /share/block { Block }
 import ./courier
 import ./state { State, database }
 import ./talk
+import ./upgrade
+
+// Each block that the server accepts came with its own checksum. It makes checksums only for files
+// that an earlier version had already received.
+claim never uses Block.seal except [upgrade.move_old_files]
 
 // Only its delivery takes a file out of the outbox.
 claim never uses State.mark_delivered except [courier.deliver]
 
-// The saved state changes only with a request or a delivery. Each says what it does to the outbox.
-claim never uses saved_state.Database.change except [talk.save_request, courier.mark_delivered]
+// Once the server is up, the saved state changes only with a request or a delivery. Each says what
+// it does to the outbox.
+claim never uses saved_state.Database.change except [
+  talk.save_request,
+  courier.mark_delivered,
+  upgrade.move_old_files,
+]
 
 // Every reply is one that the claims on handle_datagram cover.
 claim never uses Udp.reply except [talk.handle_datagram]
@@ -61,6 +72,9 @@ pub fn main() {
   out = options.out.path()
   _serving = serving.begin()
   with saved_state.Store = saved_state_disk.open_in(database, data) {
-    database.upkeep().run(() => serve_until_stopped(options.listen, out))
+    database.upkeep().run(() => {
+      upgrade.move_old_files()
+      serve_until_stopped(options.listen, out)
+    })
   }
 }

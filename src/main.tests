@@ -31,7 +31,7 @@ fn print_row_counts() -> u8 {
     saved = database.state()
     Console.print(json.encode(RowCounts {
       uploads: saved.uploads.size(),
-      outbox: saved.outbox.size(),
+      outbox: saved.waiting.size(),
     }))
   }
 
@@ -383,6 +383,8 @@ test "whatever fails in the first start on an earlier version's data, its file i
     })
 
     power_loss()
+    expect read_file_bytes(csv_path(7, old_file)) is none or is_delivered(7, old_file)
+
     start([])
     expect is_delivered(7, old_file)
   })

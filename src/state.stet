@@ -1,5 +1,5 @@
 // What the server has saved, and how each request changes it.
-part terms
+part outbox, terms
 
 import server/saved_state
 import server/store
@@ -31,21 +31,25 @@ data Receipt { received_at: Moment }
 pub type State {
   starts: store.Table<CrewId, Start> = store.Table(),
   pub readonly uploads: store.Table<UploadKey, Upload> = store.Table(),
+
+  // An accepted block stays here until its file is delivered, or its upload comes to nothing.
   blocks: store.Table<(UploadKey, u16), Block, store.OnDisk> = store.Table(),
 
   // An upload's next block, once some of it has been heard.
   receptions: store.Table<UploadKey, Reception, store.OnDisk> = store.Table(),
 
-  // Finished files that have yet to be delivered, which are usually none. This is in memory, since
-  // listing a table on disk reads all of its rows.
-  pub readonly outbox: store.Table<UploadKey, Survey> = store.Table(),
+  // The outbox, of finished files that have yet to be delivered. Their contents are in `blocks`.
+  pub readonly waiting: store.Table<UploadKey, Label> = store.Table(),
+
+  // An earlier version kept waiting files here, whole. upgrade.stet empties it at startup.
+  pub readonly old_outbox: store.Table<UploadKey, Survey> = store.Table(),
 
   // These are kept for good, so that a radio that missed the last reply doesn't send its file
   // again.
   receipts: store.Table<UploadKey, Receipt, store.OnDisk> = store.Table(),
 }
 
-pub State is store.Tables
+pub State is store.Tables { old_outbox as "outbox" }
 
 pub const database = saved_state.Database<State>.new()
 
@@ -326,34 +330,60 @@ fn State.accept(edit self, key: UploadKey, take decoded: Block) {
   @receptions.remove(key)
 }
 
-// Ends an upload that has all of its blocks.
+// Ends an upload that has all of its blocks. They stay where they are if the file is received.
 fn State.finish(edit self, key: UploadKey, now: Moment) -> Answer {
+  require @next_block(key) == key.block_count
   claim result is :received | :refused(:damaged | :bad_file)
-  claim is_forgotten(self, old self, key) and leaves_others(self, old self, key)
-  claim identical(@starts, old @starts)
-  claim @outbox.differs_only_at(old @outbox, key) and @receipts.differs_only_at(old @receipts, key)
+  claim leaves_others(self, old self, key) and @uploads.row(key) is none
+  claim identical(@starts, old @starts) and identical(@old_outbox, old @old_outbox)
+  claim @waiting.differs_only_at(old @waiting, key)
+    and @receipts.differs_only_at(old @receipts, key)
   claim if result is :received {
     @receipts.row(key) is not none
+      and identical(@blocks, old @blocks)
+      and identical(@receptions, old @receptions)
   } else {
-    identical(@outbox, old @outbox) and identical(@receipts, old @receipts)
+    is_forgotten(self, old self, key)
+      and identical(@waiting, old @waiting)
+      and identical(@receipts, old @receipts)
   }
 
   claim has_finished(self, key, result, accepted_bytes(old self, key))
 
-  var packed = List<u8>()
-  for number in 0..@next_block(key) {
-    invariant packed == payloads(self, key, number)
-
-    accepted = @blocks.get((key, number)) else panic("blocks are accepted in order")
-    packed.extend(accepted.payload())
+  packed = @read_blocks(key, 0, key.block_count)
+  if survey.digest(packed) != key.digest {
+    @forget(key)
+    return :refused(:damaged)
   }
 
-  @forget(key)
-  if survey.digest(packed) != key.digest { return :refused(:damaged) }
-  file = Survey.unpack(packed) else return :refused(:bad_file)
-  @outbox.put(key, file)
+  file = Survey.unpack(packed) else {
+    @forget(key)
+    return :refused(:bad_file)
+  }
+
+  @uploads.remove(key)
+  @waiting.put(key, Label.of_file(file))
   @receipts.put(key, Receipt { received_at: now })
+  proof same_payloads(self, old self, key, key.block_count)
+  prove is_waiting(self, key, file)
   :received
+}
+
+// Returns the part of a packed file that's in those blocks.
+fn State.read_blocks(self, key: UploadKey, first: u16, end: u16) -> List<u8> {
+  require first <= end
+  claim result == payloads(self, key, end)[379 * Int(first)..]
+
+  var bytes = List<u8>()
+  bytes.reserve(block.payload_size * Int(end - first))
+  for number in first..end {
+    invariant bytes == payloads(self, key, number)[379 * Int(first)..]
+
+    accepted = @blocks.get((key, number)) else panic("blocks are accepted in order")
+    bytes.extend(accepted.payload())
+  }
+
+  bytes
 }
 
 fn State.forget(edit self, key: UploadKey) {
@@ -366,18 +396,23 @@ fn State.forget(edit self, key: UploadKey) {
 
   claim is_forgotten(self, old self, key) and leaves_others(self, old self, key)
 
-  for number in 0..@next_block(key) { @blocks.remove((key, number)) }
-
+  @remove_blocks(key, @next_block(key))
   @receptions.remove(key)
   @uploads.remove(key)
 }
 
-pub fn State.received_count(self) -> Size { @receipts.size() }
+fn State.remove_blocks(edit self, key: UploadKey, count: u16) {
+  claim identical(self, State { ..old self, blocks: @blocks })
+    and leaves_others(self, old self, key)
+  claim every number: u16 {
+    if number < count {
+      @blocks.row((key, number)) is none
+    } else {
+      identical(@blocks.row((key, number)), (old @blocks).row((key, number)))
+    }
+  }
 
-pub fn State.mark_delivered(edit self, key: UploadKey) {
-  // It takes that one file out of the outbox, and changes nothing else.
-  claim @outbox.row(key) is none and @outbox.differs_only_at(old @outbox, key)
-  claim identical(self, State { ..old self, outbox: @outbox })
-
-  @outbox.remove(key)
+  for number in 0..count { @blocks.remove((key, number)) }
 }
+
+pub fn State.received_count(self) -> Size { @receipts.size() }

@@ -27,15 +27,36 @@ fn State.upload(edit self, sent: Transfer) -> Answer {
 
 fn State.has_no_uploads(self) -> Bool { @uploads.size() + @blocks.size() + @receptions.size() == 0 }
 
+fn State.waiting_file(self, key: UploadKey) -> Survey {
+  label = @label(key)
+  pieces = List.filled_by(label.piece_count(), number => @piece(key, number))
+  Survey { name: label.name, contents: pieces.flat_map(piece => piece) }
+}
+
 test "a finished file moves to the outbox, and isn't asked for again" {
   var state = State {}
   sent = Transfer(7, file_of(3))
   expect state.upload(sent) == :received
-  expect state.outbox.get(sent.key) == file_of(3)
+  expect state.waiting_file(sent.key) == file_of(3)
 
   expect state.offer(sent.key) == :received
   expect state.hear(sent, 2, code.every_slice) == :received
-  expect state.has_no_uploads()
+  expect state.uploads.size() == 0 and state.receptions.size() == 0
+
+  state.mark_delivered(sent.key)
+  expect state.hear(sent, 2, code.every_slice) == :received
+  expect state.waiting.size() == 0 and state.has_no_uploads()
+}
+
+test "a waiting file reads back wherever its contents begin and end" {
+  name = "a".repeat(each(1, 128))
+
+  // With the longer name, 246 bytes fill the first block.
+  size = each(0, 1, 246, 247, piece_size - 1, piece_size, piece_size + 1, 2 * piece_size)
+  file = Survey { name, contents: random.new(size).bytes(size) }
+  var state = State {}
+  sent = Transfer(7, file)
+  expect state.upload(sent) == :received and state.waiting_file(sent.key) == file
 }
 
 test "two crews that send the same file each have their own upload" {
@@ -50,10 +71,10 @@ test "a wrong block that passes its checksum is caught by the digest, and the fi
   wrong = Transfer(7, file_of(2, name: "plop.csv")).parity(0, code.every_slice)
   expect state.answer(Request { tag: 0, upload: sent.key, parity: wrong }, today) is :send(1, _)
   expect state.upload(sent) == :refused(:damaged)
-  expect state.outbox.size() == 0 and state.has_no_uploads()
+  expect state.waiting.size() == 0 and state.has_no_uploads()
 
   expect state.upload(sent) == :received
-  expect state.outbox.get(sent.key) == file_of(2)
+  expect state.waiting_file(sent.key) == file_of(2)
 }
 
 test "a file whose name leads out of its folder is refused" {
@@ -61,7 +82,7 @@ test "a file whose name leads out of its folder is refused" {
   for i, byte in "../".bytes { packed[1 + i] = byte }
 
   expect state.upload(Transfer.of_packed(7, packed)) == :refused(:bad_file)
-  expect state.outbox.size() == 0 and state.has_no_uploads()
+  expect state.waiting.size() == 0 and state.has_no_uploads()
 }
 
 test "a file whose size is understated is refused, and isn't delivered cut short" {
@@ -69,7 +90,7 @@ test "a file whose size is understated is refused, and isn't delivered cut short
   packed[1 + "plot.csv".size + each(2, 3)] -= 1
 
   expect state.upload(Transfer.of_packed(7, packed)) == :refused(:bad_file)
-  expect state.outbox.size() == 0 and state.has_no_uploads()
+  expect state.waiting.size() == 0 and state.has_no_uploads()
 }
 
 test "a file with too many blocks is refused before any is sent" {
@@ -179,7 +200,7 @@ fn State.upload_in_noise(
     answer = @answer(Request { tag: 0, upload: sent.key, parity }, today)
   }
 
-  expect answer == :received and @outbox.get(sent.key) == file
+  expect answer == :received and @waiting_file(sent.key) == file
   blocks
 }
 

@@ -7,7 +7,7 @@ part of state
 pub spec fn is_valid(state: State) -> Bool {
   every key: UploadKey { has_valid_rows(state, key) } and every key: UploadKey {
     every number: u16 {
-      (state.blocks.row((key, number)) is not none) == (number < accepted_count(state, key))
+      (state.blocks.row((key, number)) is not none) == (number < kept_count(state, key))
     }
   }
 }
@@ -15,19 +15,24 @@ pub spec fn is_valid(state: State) -> Bool {
 pub proof fn new_state_is_valid() { claim is_valid(State {}) }
 
 spec fn has_valid_rows(state: State, key: UploadKey) -> Bool {
+  if state.old_outbox.row(key) is not none { return false }
   if state.uploads.row(key) is some(upload) {
     upload.next_block < key.block_count <= survey.max_blocks
       and state.receptions.row(key)?.attempts != 0
       and state.receipts.row(key) is none
-      and state.outbox.row(key) is none
+      and state.waiting.row(key) is none
   } else {
     state.receptions.row(key) is none
-      and (state.outbox.row(key) is none or state.receipts.row(key) is not none)
+      and (state.waiting.row(key) is none or state.receipts.row(key) is not none)
   }
 }
 
 spec fn accepted_count(state: State, key: UploadKey) -> u16 {
   state.uploads.row(key)?.next_block else 0
+}
+
+spec fn kept_count(state: State, key: UploadKey) -> u16 {
+  if state.waiting.row(key) is none { accepted_count(state, key) } else { key.block_count }
 }
 
 // ## What a request finds
@@ -60,9 +65,13 @@ spec fn wanted_parity(state: State, request: Request) -> Slices? {
 spec fn is_untouched(after: State, before: State, key: UploadKey) -> Bool {
   identical(after.uploads.row(key), before.uploads.row(key))
     and identical(after.receptions.row(key), before.receptions.row(key))
-    and every number: u16 {
-      identical(after.blocks.row((key, number)), before.blocks.row((key, number)))
-    }
+    and has_same_blocks(after, before, key)
+}
+
+spec fn has_same_blocks(after: State, before: State, key: UploadKey) -> Bool {
+  every number: u16 {
+    identical(after.blocks.row((key, number)), before.blocks.row((key, number)))
+  }
 }
 
 spec fn leaves_others(after: State, before: State, key: UploadKey) -> Bool {
@@ -159,9 +168,17 @@ spec fn accepted_bytes(state: State, key: UploadKey) -> [u8] {
 }
 
 spec fn payloads(state: State, key: UploadKey, count: u16) -> [u8] {
+  claim result.size == 379 * count
+
   if count == 0 { return [] }
-  last = state.blocks.row((key, count - 1)) else return []
-  payloads(state, key, count - 1) + last.bytes[..379]
+  payloads(state, key, count - 1) + payload(state, key, count - 1)
+}
+
+spec fn payload(state: State, key: UploadKey, number: u16) -> [u8] {
+  claim result.size == 379
+
+  accepted = state.blocks.row((key, number)) else return repeated_byte(0, 379)
+  accepted.bytes[..379]
 }
 
 proof fn same_payloads(after: State, before: State, key: UploadKey, count: u16) {
@@ -174,23 +191,46 @@ proof fn same_payloads(after: State, before: State, key: UploadKey, count: u16) 
   if count > 0 { same_payloads(after, before, key, count - 1) }
 }
 
+proof fn payloads_begin_alike(state: State, key: UploadKey, fewer: u16, count: u16) {
+  claim if fewer <= count {
+    payloads(state, key, fewer) == payloads(state, key, count)[..379 * Int(fewer)]
+  }
+
+  if fewer < count { payloads_begin_alike(state, key, fewer, count - 1) }
+}
+
 spec fn has_digest(file: Survey, key: UploadKey) -> Bool {
   survey.digest(survey.packing(file)) == key.digest
+}
+
+// The file is in the outbox under that key. Its blocks are its packing, and its label is true.
+pub spec fn is_waiting(state: State, key: UploadKey, file: Survey) -> Bool {
+  state.waiting.row(key) is some(label)
+    and label.name == file.name
+    and label.size == file.contents.size
+    and payloads(state, key, key.block_count) == survey.packing(file)
 }
 
 // `answer` is the right end for an upload whose blocks held the bytes `sent`.
 spec fn has_finished(after: State, key: UploadKey, answer: Answer, sent: [u8]) -> Bool {
   if answer is :received {
-    after.outbox.row(key) is some(file) and survey.packing(file) == sent and has_digest(file, key)
+    any file: Survey {
+      is_waiting(after, key, file) and survey.packing(file) == sent and has_digest(file, key)
+    }
   } else {
     every file: Survey { not (survey.packing(file) == sent and has_digest(file, key)) }
   }
 }
 
+// Whatever was in the outbox under that key is still there, with all of its blocks.
+pub spec fn keeps_waiting(after: State, before: State, key: UploadKey) -> Bool {
+  before.waiting.row(key) is none
+    or (identical(after.waiting.row(key), before.waiting.row(key))
+      and has_same_blocks(after, before, key))
+}
+
 pub spec fn keeps_outbox(after: State, before: State) -> Bool {
-  every key: UploadKey {
-    before.outbox.row(key) is none or identical(after.outbox.row(key), before.outbox.row(key))
-  }
+  every key: UploadKey { keeps_waiting(after, before, key) }
 }
 
 // A receipt is written only as a file with its digest enters the outbox. From then on the receipt
@@ -198,10 +238,10 @@ pub spec fn keeps_outbox(after: State, before: State) -> Bool {
 spec fn keeps_receipt(after: State, before: State, key: UploadKey) -> Bool {
   if before.receipts.row(key) is none {
     after.receipts.row(key) is none
-      or (after.outbox.row(key) is some(file) and has_digest(file, key))
+      or any file: Survey { is_waiting(after, key, file) and has_digest(file, key) }
   } else {
     identical(after.receipts.row(key), before.receipts.row(key))
-      and (after.outbox.row(key) is none
-        or identical(after.outbox.row(key), before.outbox.row(key)))
+      and (after.waiting.row(key) is none
+        or (before.waiting.row(key) is not none and keeps_waiting(after, before, key)))
   }
 }

@@ -1,0 +1,27 @@
+// An earlier version kept each waiting file whole, in memory. This turns those back into blocks.
+//
+// Memory may be nearly full of them, so the smallest go first, a few blocks in each change. If it's
+// interrupted, the file that it had reached is still whole, and is begun again.
+import server/rules
+import /share/block { Block }
+import /share/wire { UploadKey }
+import ./state { database }
+
+const batch_size = 64 * block.payload_size
+
+pub fn move_old_files() {
+  keys = database.state().old_outbox.all().keys()
+  for key in keys.sorted_by(key => key.block_count) { move_old_file(key) }
+}
+
+fn move_old_file(key: UploadKey) {
+  packed = database.state().old_outbox.read(key, file => file.pack()) else panic("it was listed")
+  for at in 0..packed.size by batch_size {
+    payloads = packed[at..].first_items(batch_size).chunks(block.payload_size)
+    blocks = payloads.map(payload => Block.seal(payload))
+    database.change(rules.no_caller(), (state, tx) => {
+      tx.allow_when_full()
+      state.move_old_blocks(key, u16(at / block.payload_size), blocks)
+    })
+  }
+}
