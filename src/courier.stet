@@ -1,4 +1,5 @@
-// Moves finished files from the store's outbox to the folder where people collect them.
+// Moves finished files from the store's outbox to the folder where people collect them. It yields
+// as it goes, so that radios are answered however long the backlog is.
 import io
 import tasks
 import server/rules
@@ -23,9 +24,11 @@ fn run_round(folder: Path, end: MonotonicTime) {
   while Clock.monotonic() < end and not tasks.is_canceled() {
     seen = database.state().received_count()
     for key in database.state().waiting.all().keys() {
-      if tasks.is_canceled() { return }
+      if not tasks.yield_now() { return }
       if not tried.add(key) { continue }
-      deliver(folder, key) catch e {
+
+      // If a delivery is stopped for lack of memory, the server goes on, and tries it again later.
+      tasks.isolated(() => deliver(folder, key)) catch e {
         Log.line("couldn't deliver a file from crew {key.crew}: {e}")
       }
     }
@@ -81,6 +84,7 @@ fn write_contents(saved: Frozen<State>, key: UploadKey, add: fn([u8]) fails io.E
     }
 
     write_piece(piece, add)
+    _ = tasks.yield_now()
   }
 }
 
