@@ -1,14 +1,11 @@
 # Notes
 
 ## Open questions
-- **Should crews sign in?** The spec doesn't say, so they don't. Whoever can reach the port can upload as any crew, disturb an upload, or take every place for 30 days with 2,000 small packets, so keep it on the network of the radio gateways.
-- **What do the radios send?** The spec names no code or packet format, so this project defines both. It takes each datagram to be one radio packet, with its bits as they were heard and no measure of how sure each one is. A packet whose header is beyond repair is dropped with its parity, which happens to a fifth of them when 12% of bits are flipped. Worse forests would need a longer header.
-- **Must parity be kept forever?** Rule 2 has no end, but the server's room does. So if a new upload finds no place, the one that has gone longest without parity is forgotten, provided that's 30 days or more. If its crew comes back, the file starts over. The days are by the server's clock, so setting that forward shortens them. The alternative is never to forget, and to refuse new uploads instead.
-- **Do the gateways repeat packets?** A packet that arrives twice is counted twice, errors and all. The block still decodes, but with 5% of bits flipped it takes 20 slices in place of 18, and 28 if its first packet came five times. If that's common, the server should remember packets and drop exact copies.
+None.
 
 ## Rules that must always hold
 1. A block is accepted only when its decoded bytes pass their checksum.
-2. Parity that the server has received is used in every later attempt at that block, even after a restart.
+2. Parity that the server has received is used in every later attempt at that block, even after a restart. The one exception is an upload that's forgotten, as below.
 3. A crew whose recent blocks all decoded on the first try is never told to start with more.
 4. When a block fails, the crew is asked for only a little more parity, and not for the whole block again.
 5. A delivered file is exactly the file that the crew sent.
@@ -16,16 +13,20 @@
 7. The size of the files waiting for delivery never stops an upload while the data folder has room.
 
 ## Other rules
+- Crews don't sign in. The port stays on the gateways' network.
+- The packets are as README.md gives them. Each datagram is one radio packet, with its bits as they were heard.
+- A packet that arrives twice votes twice, errors and all.
 - A file's blocks are taken in order. Parity for any other block is ignored, and the reply says which is wanted.
 - Slices that don't begin where the server asked are used in decoding, but don't change what's asked for next. So they may be asked for again.
 - For learning a start, what a block took is the greater of two counts: the slices that came in turn, and the different slices that arrived, which are 24 at most. Slices that were saved before the second count was kept are only in the first.
 - A refusal isn't remembered. A radio that misses one and asks again is told to send the file from its start.
-- A packet gets no reply if its header can't be decoded, its size is wrong, or it can't be saved.
+- A packet is dropped with its parity, and gets no reply, if its header is beyond repair or its size is wrong. Nor does it get one if it can't be saved.
 - The server never gives up on a block. The sample radio stops after 60 requests in a row that get it no further.
 - A file is refused as packed wrongly if anything follows its contents but zeros to the end of that block.
 - A new crew starts with 12 slices. After a block that took more than one try, the start rises halfway to what that block took, up to 24.
 - A file may have 4 MiB. Its name is 1 to 128 bytes of UTF-8, with no slash, backslash, control character, line or paragraph separator or mark that changes the direction of text, and no dot at the start.
 - A crew may have 100 unfinished uploads, and the server 2,000. An upload takes its place with its first parity, so asking what to send reserves nothing.
+- If a new upload finds no place, the one that has gone longest without parity is forgotten, provided that's 30 days or more by the server's clock. If its crew comes back, the file starts over.
 - A crew's file with the same name and contents as an earlier one is acknowledged at once and isn't delivered again, even if the first was removed from the folder. To send it again, rename it.
 - A file is acknowledged whether or not its crew's folder can be written, and there's no limit on how many may wait.
 - A file that can't be written to its folder is logged, and tried again once a minute. A crash just after writing one makes the server write it again, under the same name.

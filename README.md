@@ -12,7 +12,7 @@ The project includes a radio, which flips bits in both directions as the forest 
     sleep 1 && cmp tmp/plot.csv tmp/surveys/crew-7/plot.*.csv
     kill $!
 
-Just after the last reply, the file appears as `crew-7/plot.29e184ac2b9d7fd2.csv`. Its digest is in its name, so a new version doesn't replace an old one. `--data` holds unfinished uploads and what has been learned, so both outlast a restart. There's no sign-in, so keep the port on a network that you trust.
+Just after the last reply, the file appears as `crew-7/plot.29e184ac2b9d7fd2.csv`. Its digest is in its name, so a new version doesn't replace an old one. `--data` holds unfinished uploads and what has been learned, so both outlast a restart. Crews don't sign in, so keep the port on the gateways' network. Whoever can reach it can upload as any crew, disturb an upload, or take every place for 30 days with 2,000 small packets.
 
 The server needs 64 MB of memory. That covers 20,000 finished files that are waiting because their folder can't be written, whatever their sizes, and each one beyond that needs up to 1 KB more. Their contents stay in the data folder, and are read 16 KiB at a time for delivery. While large files are being delivered, a reply may take a tenth of a second. Unfinished uploads are there too, and may come to 9 GB before the store's own overhead.
 
@@ -28,7 +28,7 @@ This is what that file of 130 blocks cost, in one run at each level of noise. Ei
 | 10% | 29.4 | 2.9 |
 | 12% | 40.8 | 7.6 |
 
-Beyond that, most headers and replies are lost.
+A packet whose header is beyond repair is dropped with its parity. That happens to a fifth of them at 12%, and to most beyond that. A packet that arrives twice votes twice, so at 5% a block whose first packet is repeated takes 20 slices in place of 18.
 
 ## The protocol
 Numbers are big-endian, and bits go highest first.
