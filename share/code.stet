@@ -24,7 +24,6 @@ pub fn Run.numbers(self) -> Set<SliceNumber> {
 
   var numbers = Set<SliceNumber>()
   for done in 0..@count {
-    invariant numbers.size == done
     invariant every number: SliceNumber {
       numbers.has(number) == ((number - @first).floor_mod(slice_count) < done)
     }

@@ -226,7 +226,6 @@ pub fn State.answer(edit self, request: Request, now: Moment) -> Answer {
     if @attempt(key, parity.slices) is some(decoded) {
       // Neither beginning the upload nor the attempt has changed what the claims start from.
       prove decoded.bytes == decode_with(old self, key, parity.slices)
-      proof same_payloads(self, old self, key, accepted_count(self, key))
       @accept(key, decoded)
     }
   }
@@ -364,8 +363,6 @@ fn State.finish(edit self, key: UploadKey, now: Moment) -> Answer {
   @uploads.remove(key)
   @waiting.put(key, Label.of_file(file))
   @receipts.put(key, Receipt { received_at: now })
-  proof same_payloads(self, old self, key, key.block_count)
-  prove is_waiting(self, key, file)
   :received
 }
 

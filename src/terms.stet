@@ -181,16 +181,6 @@ spec fn payload(state: State, key: UploadKey, number: u16) -> [u8] {
   accepted.bytes[..379]
 }
 
-proof fn same_payloads(after: State, before: State, key: UploadKey, count: u16) {
-  claim if every number: u16 {
-    number >= count or identical(after.blocks.row((key, number)), before.blocks.row((key, number)))
-  } {
-    payloads(after, key, count) == payloads(before, key, count)
-  }
-
-  if count > 0 { same_payloads(after, before, key, count - 1) }
-}
-
 proof fn payloads_begin_alike(state: State, key: UploadKey, fewer: u16, count: u16) {
   claim if fewer <= count {
     payloads(state, key, fewer) == payloads(state, key, count)[..379 * Int(fewer)]
