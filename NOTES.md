@@ -30,4 +30,5 @@ None.
 - A crew's file with the same name and contents as an earlier one is acknowledged at once and isn't delivered again, even if the first was removed from the folder. To send it again, rename it.
 - A file is acknowledged whether or not its crew's folder can be written, and there's no limit on how many may wait.
 - A file that can't be written to its folder is logged, and tried again once a minute. A crash just after writing one makes the server write it again, under the same name.
+- Blocks, parity and receipts are in Stet's tables on disk, which the store reads for itself.
 - Names in the output folder that begin with a dot are unfinished writes.

@@ -12,9 +12,9 @@ The project includes a radio, which flips bits in both directions as the forest 
     sleep 1 && cmp tmp/plot.csv tmp/surveys/crew-7/plot.*.csv
     kill $!
 
-Just after the last reply, the file appears as `crew-7/plot.29e184ac2b9d7fd2.csv`. Its digest is in its name, so a new version doesn't replace an old one. `--data` holds unfinished uploads and what has been learned, so both outlast a restart. Crews don't sign in, so keep the port on the gateways' network. Whoever can reach it can upload as any crew, disturb an upload, or take every place for 30 days with 2,000 small packets.
+Just after the last reply, the file appears as `crew-7/plot.29e184ac2b9d7fd2.csv`. Its digest is in its name, so a new version doesn't replace an old one. `--data` holds unfinished uploads, files that have yet to be delivered and what has been learned, so they all outlast a restart. Crews don't sign in, so keep the port on the gateways' network. Whoever can reach it can upload as any crew, disturb an upload, or take every place for 30 days with 2,000 small packets.
 
-The server needs 64 MB of memory. That covers 20,000 finished files that are waiting because their folder can't be written, whatever their sizes, and each one beyond that needs up to 1 KB more. Their contents stay in the data folder, and are read 16 KiB at a time for delivery. While large files are being delivered, a reply may take a tenth of a second. Unfinished uploads are there too, and may come to 9 GB before the store's own overhead.
+The server needs 64 MB of memory. That covers 20,000 finished files that are waiting because their folder can't be written, whatever their sizes, and each one beyond that needs up to 1 KB more. Their contents stay in the data folder, and are read 16 KiB at a time for delivery. Unfinished uploads are there too, and may come to 9 GB before the store's own overhead. While large files are being delivered, a reply may take a tenth of a second.
 
 Earlier versions kept waiting files in memory. The first start on their data moves those files to disk before it listens, so that one start needs as much memory as the earlier version did, and room in the data folder for a second copy of them. Back the folder up first, since an earlier version can't open it afterward.
 
