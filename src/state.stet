@@ -330,6 +330,7 @@ fn State.accept(edit self, key: UploadKey, take decoded: Block) {
 }
 
 // Ends an upload that has all of its blocks. They stay where they are if the file is received.
+// allow(slow-guard): its `require` looks up one row in memory.
 fn State.finish(edit self, key: UploadKey, now: Moment) -> Answer {
   require @next_block(key) == key.block_count
   claim result is :received | :refused(:damaged | :bad_file)
