@@ -33,10 +33,7 @@ fn Load.fill_and_finish(self, port: net.Port) {
     send(edit radio, sent, last, too_little)
   })
 
-  @each_transfer(port, (radio, sent) => {
-    radio.wait = 1s  // Files that finish at once may have to wait for others to be delivered.
-    _ = radio.upload(sent)
-  })
+  @each_transfer(port, (radio, sent) => { _ = radio.upload(sent) })
 }
 
 fn Load.each_transfer(
