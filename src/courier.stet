@@ -78,6 +78,7 @@ fn write_contents(saved: Frozen<State>, key: UploadKey, add: fn([u8]) fails io.E
   for number in 0..saved.label(key).piece_count() {
     invariant write_piece.calls.size == number
 
+    // allow(slow-guard): its `require` looks up one row in memory.
     piece = store.read_state(copy saved, state => state.piece(key, number))
     prove every file: Survey {
       if is_waiting(saved, key, file) { piece == piece_of(file, number) }
@@ -103,6 +104,7 @@ fn mark_delivered(key: UploadKey) {
   database.change(rules.no_caller(), (state, _) => {
     claim every other: UploadKey { other == key or keeps_waiting(state, old state, other) }
 
+    // allow(slow-guard): its `require` looks up one row in memory.
     state.mark_delivered(key)
   })
 }

@@ -25,7 +25,6 @@ pub fn State.label(self, key: UploadKey) -> Label {
   @waiting.get(key) else panic("only the courier empties the outbox")
 }
 
-// allow(slow-guard): its `require` looks up one row in memory.
 pub fn State.piece(self, key: UploadKey, number: Size) -> List<u8> {
   require number < @label(key).piece_count()
   claim every file: Survey {
@@ -42,7 +41,6 @@ pub fn State.piece(self, key: UploadKey, number: Size) -> List<u8> {
   copy @read_blocks(key, first_block, end_block)[skipped..skipped + size]
 }
 
-// allow(slow-guard): its `require` looks up one row in memory.
 pub fn State.mark_delivered(edit self, key: UploadKey) {
   require @waiting.has(key)
 

@@ -230,6 +230,7 @@ pub fn State.answer(edit self, request: Request, now: Moment) -> Answer {
     }
   }
 
+  // allow(slow-guard): its `require` looks up one row in memory.
   if @next_block(key) == key.block_count { return @finish(key, now) }
   :send(@next_block(key), @wanted_slices(key))
 }
@@ -330,7 +331,6 @@ fn State.accept(edit self, key: UploadKey, take decoded: Block) {
 }
 
 // Ends an upload that has all of its blocks. They stay where they are if the file is received.
-// allow(slow-guard): its `require` looks up one row in memory.
 fn State.finish(edit self, key: UploadKey, now: Moment) -> Answer {
   require @next_block(key) == key.block_count
   claim result is :received | :refused(:damaged | :bad_file)
