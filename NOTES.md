@@ -4,8 +4,8 @@
 None.
 
 ## Rules that must always hold
-1. A block is accepted only when its decoded bytes pass their checksum.
-2. Parity that the server has received is used in every later attempt at that block, even after a restart. The one exception is an upload that's forgotten, as below.
+1. However sure a gateway is, a block is accepted only when its decoded bytes pass their checksum.
+2. Every bit of parity that the server has received counts with exactly its weight in every later attempt at that block, even after a restart. A bit of weight 0 never sways what's decoded. The one exception is an upload that's forgotten, as below.
 3. A crew whose recent blocks all decoded on the first try is never told to start with more.
 4. When a block fails, the crew is asked for only a little more parity, and not for the whole block again.
 5. A delivered file is exactly the file that the crew sent.
@@ -14,14 +14,17 @@ None.
 
 ## Other rules
 - Crews don't sign in. The port stays on the gateways' network.
-- The packets are as README.md gives them. Each datagram is one radio packet, with its bits as they were heard.
+- The packets are as README.md gives them. Each datagram is one radio packet, with its bits as they were heard. A gateway may grade a request, by giving each bit a weight from 0 to 7.
+- Every bit of a plain packet weighs 4, and so does every bit that was saved before packets were graded. Both kinds may be mixed, even within one block.
+- A packet has faded if the weights of its parity average less than 1. It still votes, counts as an attempt, takes or keeps its upload's place, and decides which slice comes next.
 - A packet that arrives twice votes twice, errors and all.
 - A file's blocks are taken in order. Parity for any other block is ignored, and the reply says which is wanted.
 - Slices that don't begin where the server asked are used in decoding, but don't change what's asked for next. So they may be asked for again.
-- For learning a start, what a block took is the greater of two counts: the slices that came in turn, and the different slices that arrived, which are 24 at most. Slices that were saved before the second count was kept are only in the first.
+- What a block took is the greater of two counts: the slices that came in turn, and the different slices that arrived, which are 24 at most. Both leave out faded packets, unless the block decodes from its first packet. Slices that were saved before the second count was kept are only in the first.
+- A block that has failed is asked for an eighth of the slices that came in turn, faded or not, and for 1 at least. Once it has had a faded packet, it's asked for its crew's current start less what it has taken, if that's more. It's never asked for more than 7.
 - A refusal isn't remembered. A radio that misses one and asks again is told to send the file from its start.
 - A packet is dropped with its parity, and gets no reply, if its header is beyond repair or its size is wrong. Nor does it get one if it can't be saved.
-- The server never gives up on a block. The sample radio stops after 60 requests in a row that get it no further.
+- The server never gives up on a block. The sample radio stops after 60 requests in a row that get it no further. Parity that it lost in a fade gets it no further, unless the block is accepted.
 - A file is refused as packed wrongly if anything follows its contents but zeros to the end of that block.
 - A new crew starts with 12 slices. After a block that took more than one try, the start rises halfway to what that block took, up to 24.
 - A file may have 4 MiB. Its name is 1 to 128 bytes of UTF-8, with no slash, backslash, control character, line or paragraph separator or mark that changes the direction of text, and no dot at the start.
