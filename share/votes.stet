@@ -1,7 +1,9 @@
 // Everything that has been heard of one message. Each time that a coded bit arrives, it casts a
-// vote: +1 if it was heard as 1, and -1 if as 0. A bit that hasn't been sent stays at 0.
+// vote: its weight is added if it was heard as 1, and taken away if as 0. A bit that hasn't been
+// sent stays at 0.
 import server/store
 import ./code { Run, slice_count }
+import ./weights { plain_weight }
 
 // There's a tally for each bit of slice 0, then for each of slice 1, and so on.
 pub type Votes { pub readonly tallies: List<i32> }
@@ -18,6 +20,14 @@ pub fn Votes.new(message_size: Size) -> Votes {
 
 pub fn Votes.bits_per_slice(self) -> Size { @tallies.size / slice_count }
 
+// Turns votes of +1 and -1 into those of plain bits.
+pub fn Votes.weighted(self) -> Votes {
+  claim result.tallies.size == @tallies.size
+  claim every position, tally in result.tallies { tally == 4 * @tallies[position] }
+
+  Votes { tallies: @tallies.map(tally => i32(plain_weight) * tally) }
+}
+
 // Where the bit for one of `size` tallies comes in a packet that begins with the run's first slice.
 pub spec fn place_in_packet(run: Run, size: Int, position: Int) -> Int {
   start = run.first * (size / slice_count)
@@ -28,7 +38,7 @@ pub spec fn place_in_packet(run: Run, size: Int, position: Int) -> Int {
 pub spec fn vote_of(run: Run, packet: [u8], size: Int, position: Int) -> Int {
   bit = place_in_packet(run, size, position)
   if not (0 <= bit < run.count * (size / slice_count) and bit / 8 < packet.size) { return 0 }
-  if (packet[bit / 8] & (u8(0x80) >> (bit % 8))) != 0 { 1 } else { -1 }
+  if (packet[bit / 8] & (u8(0x80) >> (bit % 8))) != 0 { 4 } else { -4 }
 }
 
 // `after` has all the votes of `before`, and those of the packet.
@@ -53,7 +63,11 @@ pub fn Votes.add(edit self, run: Run, packet: [u8]) {
     }
 
     position = if start + bit < size { start + bit } else { start + bit - size }
-    @tallies[position] += if code.bit_at(packet, bit) { 1 } else { -1 }
+    @tallies[position] += if code.bit_at(packet, bit) {
+      i32(plain_weight)
+    } else {
+      -i32(plain_weight)
+    }
   }
 }
 
@@ -61,5 +75,5 @@ test "votes add up, and a run wraps around to the first slice" {
   var votes = Votes.new(0)
   votes.add(Run { first: 0, count: 3 }, [0b101_00000])
   votes.add(Run { first: 23, count: 4 }, [0b1100_1111])
-  expect votes.tallies == [2, -2, 0] + List.filled(20, i32(0)) + [1]
+  expect votes.tallies == [8, -8, 0] + List.filled(20, i32(0)) + [4]
 }

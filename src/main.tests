@@ -355,14 +355,14 @@ const old_data = embed "../test/old-data/"
 const old_file = Survey { name: "old.csv", contents: List.filled_by(30_000, i => u8.wrap(i / 7)) }
 
 // The scene has to start the server.
-fn with_old_data(scene: fn()) {
-  paths = old_data.map(((name, _)) => "data/{name}")
-  files = List.filled_by(paths.size, i => (paths[i][..], old_data[i].1[..]))
+fn with_data(folder: [(Str, [u8])], scene: fn()) {
+  paths = folder.map(((name, _)) => "data/{name}")
+  files = List.filled_by(paths.size, i => (paths[i][..], folder[i].1[..]))
   scenarios.run(main, autostart: false, settings: arguments, files: files, scene)
 }
 
 test "an earlier version's waiting file is delivered, and its half-heard block is finished" {
-  with_old_data(() => {
+  with_data(old_data, () => {
     start([])
     expect is_delivered(7, old_file)
     expect ask(Request { tag: 1, upload: Transfer(7, old_file).key }) == :received
@@ -376,7 +376,7 @@ test "an earlier version's waiting file is delivered, and its half-heard block i
 }
 
 test "whatever fails in the first start on an earlier version's data, its file is delivered" {
-  with_old_data(() => {
+  with_data(old_data, () => {
     simulate(() => {
       start([])
       wait(1s)
@@ -387,6 +387,22 @@ test "whatever fails in the first start on an earlier version's data, its file i
 
     start([])
     expect is_delivered(7, old_file)
+  })
+}
+
+// The server wrote this folder before bits had weights. `ridge_transfer` has had slices 0 to 11 of
+// block 0, with every bit flipped.
+const ungraded_data = embed "../test/ungraded-data/"
+
+test "a bit that an earlier version saved weighs the same as a plain one" {
+  with_data(ungraded_data, () => {
+    start([])
+    expect send_ridge(0, 0, 12) == :send(0, Run { first: 12, count: 1 })
+
+    // The two packets have canceled out, and the first isn't weighed again as it's read back.
+    power_loss()
+    start([])
+    expect send_ridge(0, 0, 12) == :send(1, Run { first: 0, count: 12 })
   })
 }
 

@@ -20,7 +20,31 @@ pub type Reception {
   pub readonly arrived: Set<SliceNumber> = Set(),
 } where votes.bits_per_slice() == block.size + 1
 
-pub Reception is store.Row
+pub Reception is store.Row {
+  version = 2
+
+  fn upgrade(take old: UnweightedReception) -> Reception {
+    Reception {
+      votes: old.votes.weighted(),
+      attempts: old.attempts,
+      slices: old.slices,
+      arrived: old.arrived,
+    }
+  }
+}
+
+// An earlier version saved these, in which each vote was +1 or -1. To reach the bound on a tally
+// would have taken 500 million packets for one block.
+type UnweightedReception {
+  votes: Votes,
+  attempts: Size = 0,
+  slices: Size = 0,
+  arrived: Set<SliceNumber> = Set(),
+}
+  where votes.bits_per_slice() == block.size + 1,
+    every tally in votes.tallies { -500_000_000 <= tally <= 500_000_000 }
+
+pub UnweightedReception is store.Row
 
 pub fn Reception.new() -> Reception {
   claim result.attempts == 0 and result.slices == 0 and result.arrived.is_empty()

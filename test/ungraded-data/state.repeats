@@ -1,0 +1,1 @@
+ë×£d:üBv¾ÎqZÉxÕ<(‚ÿQsdúg—æ÷w2
