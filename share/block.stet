@@ -2,9 +2,10 @@
 import server/store
 import ./checksum
 import ./code { Run, SliceCount }
+import ./weights { Form }
 
-// With its checksum and the code's zero byte, a block is 384 bytes. So a slice is 48, and a request
-// with all of them is still small enough for any network to carry whole.
+// With its checksum and the code's zero byte, a block is 384 bytes. So a slice is 48, and a plain
+// request with all of them is still small enough for any network to carry whole.
 pub const payload_size = 379
 pub const size = payload_size + checksum.size
 
@@ -33,7 +34,8 @@ pub fn Block.payload(self) -> [u8] { @bytes[..payload_size] }
 pub fn encoded_size(count: SliceCount) -> Size { code.encoded_size(size, count) }
 
 // Some of a block's slices, as they were sent or as they were heard.
-pub data Slices { run: Run, bits: List<u8> } where bits.size == encoded_size(run.count)
+pub data Slices { run: Run, form: Form = :plain, bits: List<u8> }
+  where bits.size == form.width * encoded_size(run.count)
 
 pub fn Block.slices(self, run: Run) -> Slices { Slices { run, bits: code.encode(@bytes, run) } }
 

@@ -1,4 +1,5 @@
 import ./code { Run, every_slice }
+import ./weights { Form }
 
 // How well a message fits the votes, worked out from the encoder and not as the decoder does it.
 fn fit(message: [u8], votes: Votes) -> Int {
@@ -11,9 +12,9 @@ fn fit(message: [u8], votes: Votes) -> Int {
   total
 }
 
-fn decode_packet(message_size: Size, run: Run, packet: [u8]) -> List<u8> {
+fn decode_packet(message_size: Size, run: Run, packet: [u8], form: Form = :plain) -> List<u8> {
   var votes = Votes.new(message_size)
-  votes.add(run, packet)
+  votes.add(run, form, packet)
   decode(votes)
 }
 
@@ -24,9 +25,9 @@ test "an undamaged message decodes from nine slices or more" (message: List<u8>)
   expect decode_packet(message.size, run, code.encode(message, run)) == message
 }
 
-test "no message of one byte fits any votes better" (packets: List<(Run, [u8; 6])>) {
+test "no message of one byte fits any votes better" (packets: List<(Run, Form, [u8; 24])>) {
   var votes = Votes.new(1)
-  for (run, packet) in packets { votes.add(run, packet) }
+  for (run, form, packet) in packets { votes.add(run, form, packet) }
 
   best = List.filled_by(256, byte => fit([u8(byte)], votes)).max()
   expect best == fit(decode(votes), votes)
@@ -40,7 +41,7 @@ test "the message that was sent never fits better than the decoded one" (
   var packet = code.encode(message, run), votes = Votes.new(message.size)
   for i, edit byte in packet { byte ^= noise[i] }
 
-  votes.add(run, packet)
+  votes.add(run, :plain, packet)
   expect fit(decode(votes), votes) >= fit(message, votes)
 }
 
@@ -51,4 +52,23 @@ test "more slices correct more errors, wherever they fall" (message: [u8; 7], er
   for error in errors[..correctable] { flip(edit packet, Int(error) % (8 * packet.size)) }
 
   expect decode_packet(message.size, run, packet) == message
+}
+
+test "a bit of weight 0 never sways what's decoded" (
+  run: Run,
+  packet: [u8; 192],
+  guesses: [u8; 48],
+) {
+  var unsure = packet
+  for bit in 0..8 * guesses.size {
+    if not code.bit_at(guesses, bit) { continue }
+    unsure[bit / 2] &= if bit % 2 == 0 { 0x8f } else { 0xf8 }
+  }
+
+  var flipped = copy unsure
+  for bit in 0..8 * guesses.size {
+    if code.bit_at(guesses, bit) { flip(edit flipped, 4 * bit) }
+  }
+
+  expect decode_packet(15, run, flipped, :graded) == decode_packet(15, run, unsure, :graded)
 }

@@ -1,5 +1,61 @@
-// How much each bit that was heard counts for.
+// How much each bit that was heard counts for. A gateway may grade a packet, by replacing each bit
+// with four: the bit as it was heard, and then its weight.
+import ./code
 
 pub type Weight = u8 where it <= 7
 
+pub const max_weight: Weight = 7
 pub const plain_weight: Weight = 4
+
+// The width is how many bits of a packet stand for each that the radio sent.
+pub table Form | width: Size {
+  plain        | 1
+  graded       | 4
+}
+
+// The vote of a packet's bit, as README.md gives it.
+pub spec fn vote_at(form: Form, packet: [u8], bit: Int) -> Int {
+  if bit < 0 { return 0 }
+  match form {
+    :plain => {
+      byte = packet.get(bit / 8) else return 0
+      if (byte & (u8(0x80) >> (bit % 8))) != 0 { 4 } else { -4 }
+    }
+    :graded => {
+      byte = packet.get(bit / 2) else return 0
+      digit = Int(if bit % 2 == 0 { byte / 16 } else { byte % 16 })
+      if digit >= 8 { digit - 8 } else { -digit }
+    }
+  }
+}
+
+// A bit votes with its weight, which is negative if it was heard as 0.
+pub fn Form.vote(self, packet: [u8], bit: Size) -> i32 {
+  claim result == vote_at(self, packet, bit)
+
+  weight = i32(@weight(packet, bit))
+  if code.bit_at(packet, @width * bit) { weight } else { -weight }
+}
+
+fn Form.weight(self, packet: [u8], bit: Size) -> Weight {
+  match self {
+    :plain => plain_weight
+    :graded => (packet[bit / 2] >> (if bit % 2 == 0 { 4 } else { 0 })) & max_weight
+  }
+}
+
+// Returns the graded form of a plain packet.
+pub fn grade(packet: [u8], weight_of: fn(Size) -> Weight) -> List<u8> {
+  var graded = List.filled(Form.graded.width * packet.size, u8(0))
+  for bit in 0..8 * packet.size {
+    digit = (if code.bit_at(packet, bit) { u8(8) } else { 0 }) | weight_of(bit)
+    graded[bit / 2] |= if bit % 2 == 0 { digit << 4 } else { digit }
+  }
+
+  graded
+}
+
+// The byte F2 is a 1 of weight 7, and then a 0 of weight 2.
+expect Form.graded.vote([0xf2], 0) == 7 and Form.graded.vote([0xf2], 1) == -2
+expect Form.plain.vote([0x80], 0) == 4 and Form.plain.vote([0x80], 1) == -4
+expect grade([0b1001_1100], bit => u8(7 - bit)) == [0xf6, 0x5c, 0xba, 0x10]

@@ -5,12 +5,14 @@ import ./checksum
 import ./code { Run, SliceCount, SliceNumber }
 import ./viterbi
 import ./votes { Votes }
+import ./weights { Form }
 
 const version: u8 = 1
 const header_size = 19
 const reply_size = 15
 
-pub const max_request_size = protected_size(header_size) + block.encoded_size(code.slice_count)
+pub const max_request_size =
+  Form.graded.width * (protected_size(header_size) + block.encoded_size(code.slice_count))
 
 pub type CrewId = u16
 pub type BlockCount = u16 where it >= 1
@@ -37,6 +39,7 @@ pub table Refusal | number: u8 | message: Str {
 
 pub data Reply { tag: u16, digest: u64, answer: Answer }
 
+// If the parity is graded then so is the header, with the greatest weight.
 pub fn Request.encode(self) -> List<u8> {
   var header: List<u8> = [version]
   header.put_be16(@tag)
@@ -45,19 +48,34 @@ pub fn Request.encode(self) -> List<u8> {
   header.put_be16(@upload.block_count)
   parity = @parity else return protect(header + [0, 0, 0, 0])
   put_run(edit header, parity.block, parity.slices.run)
-  protect(header) + parity.slices.bits
+  match parity.slices.form {
+    :plain => protect(header) + parity.slices.bits
+    :graded => weights.grade(protect(header), _ => weights.max_weight) + parity.slices.bits
+  }
 }
 
 // Returns none if the datagram isn't a request, or is too damaged to say whose it is.
 pub fn Request.decode(datagram: [u8]) -> Request? {
-  header_end = protected_size(header_size)
-  header = try recover(datagram.first_items(header_end), header_size)
-  read_request(header, datagram[header_end..]) catch cursor.Error(_) {
+  form = try Form.all.first_where(form => is_request_size(form, datagram.size))
+  header_end = form.width * protected_size(header_size)
+  header = try recover(form, datagram[..header_end], header_size)
+  read_request(header, form, datagram[header_end..]) catch cursor.Error(_) {
     panic("a header has all of its fields")
   }
 }
 
-fn read_request(header: [u8], body: [u8]) -> Request? {
+// A header and whole slices come to different sizes in each form, and nothing else tells them
+// apart.
+fn is_request_size(form: Form, size: Size) -> Bool {
+  body_size = size - form.width * protected_size(header_size)
+  body_size >= 0 and body_size % (form.width * block.encoded_size(1)) == 0
+}
+
+claim every size: Size {
+  not (is_request_size(:plain, size) and is_request_size(:graded, size))
+}
+
+fn read_request(header: [u8], form: Form, body: [u8]) -> Request? {
   var fields = cursor.new(header)
   if fields.u8() != version { return none }
   tag = fields.be16()
@@ -68,8 +86,12 @@ fn read_request(header: [u8], body: [u8]) -> Request? {
   if body.is_empty() and fields.rest == [0, 0, 0, 0] { return Request { tag, upload } }
 
   (number, run) = try read_run(edit fields)
-  if number >= block_count or body.size != block.encoded_size(run.count) { return none }
-  Request { tag, upload, parity: Parity { block: number, slices: Slices { run, bits: copy body } } }
+  if number >= block_count or body.size != form.width * block.encoded_size(run.count) {
+    return none
+  }
+
+  slices = Slices { run, form, bits: copy body }
+  Request { tag, upload, parity: Parity { block: number, slices } }
 }
 
 pub fn Reply.encode(self) -> List<u8> {
@@ -89,7 +111,7 @@ pub fn Reply.encode(self) -> List<u8> {
 }
 
 pub fn Reply.decode(datagram: [u8]) -> Reply? {
-  bytes = try recover(datagram, reply_size)
+  bytes = try recover(:plain, datagram, reply_size)
   read_reply(bytes) catch cursor.Error(_) { panic("a reply has all of its fields") }
 }
 
@@ -129,10 +151,10 @@ fn protect(message: [u8]) -> List<u8> { code.encode(checksum.append(message), co
 fn protected_size(size: Size) -> Size { code.encoded_size(size + checksum.size, code.slice_count) }
 
 // Returns the message of `size` bytes that was given to `protect`.
-fn recover(packet: [u8], size: Size) -> List<u8>? {
-  if packet.size != protected_size(size) { return none }
+fn recover(form: Form, packet: [u8], size: Size) -> List<u8>? {
+  if packet.size != form.width * protected_size(size) { return none }
   var votes = Votes.new(size + checksum.size)
-  votes.add(code.every_slice, packet)
+  votes.add(code.every_slice, form, packet)
   sealed = viterbi.decode(votes)
   if checksum.passes(sealed) { copy sealed[..size] } else { none }
 }

@@ -2,9 +2,9 @@ import codec
 import random
 import ./forest
 
-fn with_parity(upload: UploadKey, number: u16, run: Run) -> Request {
-  slices = Slices { run, bits: List.filled_by(block.encoded_size(run.count), i => u8.wrap(i)) }
-  Request { tag: 1, upload, parity: Parity { block: number, slices } }
+fn with_parity(upload: UploadKey, number: u16, run: Run, form: Form = :plain) -> Request {
+  bits = List.filled_by(form.width * block.encoded_size(run.count), i => u8.wrap(i))
+  Request { tag: 1, upload, parity: Parity { block: number, slices: Slices { run, form, bits } } }
 }
 
 // The sample radio shares this code, so only fixed bytes would notice a change that shuts out real
@@ -38,8 +38,10 @@ test "a request reads back as it was written, and is larger than any reply" (
   upload: UploadKey,
   number: u16,
   run: Run,
+  form: Form,
 ) {
-  request = each(Request { tag, upload }, with_parity(upload, number % upload.block_count, run))
+  request =
+    each(Request { tag, upload }, with_parity(upload, number % upload.block_count, run, form))
   expect Request.decode(request.encode()) == request
   expect protected_size(reply_size) < request.encode().size <= max_request_size
 }
@@ -47,18 +49,27 @@ test "a request reads back as it was written, and is larger than any reply" (
 test "parity is dropped if it's the wrong size, or for a block that the file doesn't have" (
   upload: UploadKey,
   run: Run,
+  form: Form,
 ) {
-  packet = with_parity(upload, 0, run).encode()
+  packet = with_parity(upload, 0, run, form).encode()
   expect Request.decode(packet[..packet.size - 1]) is none
   expect Request.decode(packet + [0]) is none
-  expect Request.decode(packet[..protected_size(header_size)]) is none
-  expect Request.decode(with_parity(upload, upload.block_count, run).encode()) is none
+  expect Request.decode(packet[..form.width * protected_size(header_size)]) is none
+  expect Request.decode(with_parity(upload, upload.block_count, run, form).encode()) is none
 }
 
 test "a header with any fields at all is read without a panic" (fields: [u8; 18], body: List<u8>) {
-  packet = protect(concat([[version], fields])) + body
-  if Request.decode(packet) is some(request) { expect request.encode() == packet }
+  // A body of a random size is seldom a request's, so this also tries the size that the header
+  // gives.
+  header = protect(concat([[version], fields]))
+  slices = List.filled(48 * Int(fields[17]), u8(0))
+  graded = weights.grade(header + slices, _ => 7)
+  packet = each(header + body, header + slices, graded)
+  written = Request.decode(packet)?.encode()
+  expect written is none or written == packet or (written == header and packet == graded)
 }
+
+expect max_request_size == 4_896
 
 test "a reply reads back as it was written, and is never taken for a request" (reply: Reply) {
   expect Reply.decode(reply.encode()) == reply

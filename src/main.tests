@@ -6,6 +6,7 @@ import server/scenarios {
   checkpoint, becomes_true, kill, main_host, read_file_bytes, set_disk_fault, wait, power_loss,
   start, send_sigterm, udp_connect_to, write_bytes, write_file,
 }
+import /share/block { Slices }
 import /share/checksum
 import /share/code { Run }
 import /share/forest
@@ -13,6 +14,7 @@ import /share/survey { Survey }
 import /share/transfer { Transfer }
 import /share/viterbi
 import /share/votes { Votes }
+import /share/weights { Weight }
 import /share/wire { CrewId, Answer, Parity, Reply, Request }
 
 with scenarios
@@ -347,6 +349,86 @@ test "the server stops promptly when it's told to" {
   })
 }
 
+// ## Graded packets
+
+const first_twelve = Run { first: 0, count: 12 }
+const accepted: Answer = :send(1, first_twelve)
+
+// The header and the parity of a plain packet for block 0 of `ridge_transfer`.
+fn ridge_packet(run: Run) -> (List<u8>, List<u8>) {
+  packet =
+    Request { tag: 1, upload: ridge_transfer.key, parity: ridge_transfer.parity(0, run) }.encode()
+  (copy packet[..72], copy packet[72..])
+}
+
+fn graded(bits: [u8], weight: Weight = 7) -> List<u8> { weights.grade(bits, _ => weight) }
+
+fn flipped(bits: [u8]) -> List<u8> { bits.map(byte => ~byte) }
+
+fn answer_to(datagram: [u8]) -> Answer? { Reply.decode(exchange("gateway", datagram))?.answer }
+
+fn restart_if(restarts: Bool) {
+  if not restarts { return }
+  power_loss()
+  start([])
+}
+
+test "a graded packet is answered, unless its size is wrong or its header says nothing" {
+  with_server(() => {
+    offer = graded(Request { tag: 1, upload: ridge_transfer.key }.encode())
+    expect offer.size == 288 and answer_to(offer) == :send(0, first_twelve)
+
+    (header, parity) = ridge_packet(first_twelve)
+    packet = graded(header + parity)
+    for dropped in [
+      packet + [0],
+      copy packet[..packet.size - 1],
+      graded(header, 0) + graded(parity),
+      graded(header) + parity,
+      header + graded(parity),
+    ] {
+      expect exchange("gateway", dropped).is_empty()
+    }
+
+    expect packet.size == 2_592 and answer_to(packet) == accepted
+  })
+}
+
+fn with_every_fifth_flipped(bits: [u8]) -> List<u8> {
+  var heard = copy bits
+  for bit in 0..8 * bits.size by 5 { heard[bit / 8] ^= u8(0x80) >> (bit % 8) }
+
+  heard
+}
+
+test "guesses don't outvote clear bits, in a header or in a block" {
+  with_server(() => {
+    (header, parity) = ridge_packet(code.every_slice)
+    parts = [header, parity].map(part => with_every_fifth_flipped(part))
+    expect exchange("gateway", parts[0] + parts[1]).is_empty()
+
+    packet = parts.flat_map(part => weights.grade(part, bit => if bit % 5 == 0 { 1 } else { 7 }))
+    expect answer_to(packet) == accepted
+  })
+}
+
+// What to expect of slices 0 to 11 with that weight, after a plain packet that had them all wrong.
+fn expect_weighed_against_plain(weight: Weight) {
+  (header, parity) = ridge_packet(first_twelve)
+  expect answer_to(graded(header) + graded(parity, weight))
+    == if weight > 4 { accepted } else { :send(0, Run { first: 12, count: 1 }) }
+}
+
+test "a plain bit is outvoted by one of weight 5, and not by one of weight 3" {
+  (weight, restarts) = (each(5, 3), each(false, true))
+  with_server(() => {
+    (header, parity) = ridge_packet(first_twelve)
+    expect answer_to(header + flipped(parity)) == :send(0, Run { first: 12, count: 1 })
+    restart_if(restarts)
+    expect_weighed_against_plain(u8(weight))
+  })
+}
+
 // ## Data from an earlier version
 
 // The server wrote this folder when it kept each waiting file in one row. `old_file` is waiting for
@@ -406,6 +488,13 @@ test "a bit that an earlier version saved weighs the same as a plain one" {
   })
 }
 
+test "a bit that an earlier version saved is outvoted by one of weight 5, and not by one of 3" {
+  with_data(ungraded_data, () => {
+    start([])
+    expect_weighed_against_plain(each(5, 3))
+  })
+}
+
 // ## The server against a plain model
 
 // What a server would know of an upload if it kept every packet, and decoded from them afresh.
@@ -416,7 +505,8 @@ fn Model.hear(edit self, parity: Parity) {
   @packets.push(parity)
   var votes = Votes.new(383)
   for packet in @packets {
-    if packet.block == @next_block { votes.add(packet.slices.run, packet.slices.bits) }
+    heard = packet.slices
+    if packet.block == @next_block { votes.add(heard.run, heard.form, heard.bits) }
   }
 
   if checksum.passes(viterbi.decode(votes)) { @next_block += 1 }
@@ -431,7 +521,8 @@ table Sender | crew: CrewId | file_name: Str {
 
 fn Sender.file(self) -> Survey { Survey { name: @file_name, contents: plot.contents } }
 
-data Packet { sender: Sender, is_last_block: Bool, run: Run, is_noisy: Bool }
+// A packet is graded if it has a heaviest weight.
+data Packet { sender: Sender, is_last_block: Bool, run: Run, is_noisy: Bool, heaviest: Weight? }
 type Step = offer(Sender) | send(Packet) | lose_power
 type Steps = List<Step> where it.size <= 24
 
@@ -441,6 +532,11 @@ fn Packet.as_heard(self, edit rng: random.Rng) -> Parity {
     else panic("each file has two blocks")
   if @is_noisy {
     parity.slices.bits = forest.garble(parity.slices.bits, 0.06, edit rng)
+  }
+
+  if @heaviest is some(heaviest) {
+    bits = weights.grade(parity.slices.bits, _ => u8(rng.between(0, heaviest)))
+    parity.slices = Slices { run: @run, form: :graded, bits }
   }
 
   parity

@@ -55,7 +55,7 @@ pub fn Reception.new() -> Reception {
 
 // Adds what was heard to all that came before, and returns the block if it now decodes.
 pub fn Reception.attempt(edit self, heard: Slices) -> Block? {
-  claim votes.combines(@votes.tallies, old @votes.tallies, heard.run, heard.bits)
+  claim votes.combines(@votes.tallies, old @votes.tallies, heard.run, heard.form, heard.bits)
   claim (result is not none) == checksum.passes(viterbi.decode(@votes))
   claim if result is some(accepted) { accepted.bytes == viterbi.decode(@votes) }
   claim @attempts == old @attempts + 1
@@ -70,7 +70,7 @@ pub fn Reception.attempt(edit self, heard: Slices) -> Block? {
     @more().first == (heard.run.first + heard.run.count) % slice_count
   }
 
-  @votes.add(heard.run, heard.bits)
+  @votes.add(heard.run, heard.form, heard.bits)
   @attempts += 1
   if heard.run.first == @slices % slice_count { @slices += heard.run.count }
   @arrived.add_all(heard.run.numbers())

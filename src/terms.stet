@@ -146,7 +146,7 @@ spec fn is_abandoned(state: State, key: UploadKey, now: Moment) -> Bool {
 spec fn has_added(after: State, before: State, key: UploadKey, heard: Slices) -> Bool {
   tallies = after.receptions.row(key)?.votes.tallies else return false
   earlier = before.receptions.row(key)?.votes.tallies else List.filled(tallies.size, i32(0))
-  votes.combines(tallies, earlier, heard.run, heard.bits)
+  votes.combines(tallies, earlier, heard.run, heard.form, heard.bits)
 }
 
 // What the decoder makes of the saved votes for an upload's next block, and these slices too.
@@ -156,7 +156,7 @@ spec fn decode_with(state: State, key: UploadKey, heard: Slices) -> List<u8> {
 
 fn decode_together(earlier: Reception?, heard: Slices) -> List<u8> {
   var all = earlier?.votes else Votes.new(block.size)
-  all.add(heard.run, heard.bits)
+  all.add(heard.run, heard.form, heard.bits)
   viterbi.decode(all)
 }
 
