@@ -44,6 +44,22 @@ fn Form.weight(self, packet: [u8], bit: Size) -> Weight {
   }
 }
 
+// Whether the weights of a packet's bits average less than 1.
+pub fn Form.has_faded(self, packet: [u8]) -> Bool {
+  claim result == is_faded(self, packet)
+
+  bits = 8 * packet.size / @width
+  var total = 0
+  for bit in 0..bits { total += @weight(packet, bit) }
+
+  total < bits
+}
+
+pub spec fn is_faded(form: Form, packet: [u8]) -> Bool {
+  bits = 8 * packet.size / form.width
+  range_list(0, bits).sum(bit => vote_at(form, packet, bit).abs()) < bits
+}
+
 // Returns the graded form of a plain packet.
 pub fn grade(packet: [u8], weight_of: fn(Size) -> Weight) -> List<u8> {
   var graded = List.filled(Form.graded.width * packet.size, u8(0))
@@ -59,3 +75,5 @@ pub fn grade(packet: [u8], weight_of: fn(Size) -> Weight) -> List<u8> {
 expect Form.graded.vote([0xf2], 0) == 7 and Form.graded.vote([0xf2], 1) == -2
 expect Form.plain.vote([0x80], 0) == 4 and Form.plain.vote([0x80], 1) == -4
 expect grade([0b1001_1100], bit => u8(7 - bit)) == [0xf6, 0x5c, 0xba, 0x10]
+expect not Form.graded.has_faded([0x19, 0x20]) and Form.graded.has_faded([0x19, 0x98])
+expect not Form.plain.has_faded([0, 0])

@@ -429,6 +429,48 @@ test "a plain bit is outvoted by one of weight 5, and not by one of weight 3" {
   })
 }
 
+// ## Fades
+
+fn send_graded(run: Run, weight_of: fn(Size) -> Weight) -> Answer? {
+  (header, parity) = ridge_packet(run)
+  answer_to(graded(header) + weights.grade(parity, weight_of))
+}
+
+test "after a fade, the rest of the start is asked for, and the start doesn't rise" {
+  restarts = each(false, true)
+  with_server(() => {
+    expect send_graded(first_twelve, _ => 0) == :send(0, Run { first: 12, count: 7 })
+    restart_if(restarts)
+    expect send_ridge(0, 12, 7) == :send(0, Run { first: 19, count: 5 })
+    restart_if(restarts)
+    expect send_ridge(0, 19, 5) == accepted
+  })
+}
+
+test "a packet has faded if its parity's weights average less than 1, and not if exactly 1" {
+  (first_weight, count) = each((1, 1), (0, 7))
+  with_server(() => {
+    (header, parity) = ridge_packet(first_twelve)
+    heard = weights.grade(flipped(parity), bit => if bit == 0 { u8(first_weight) } else { 1 })
+    expect answer_to(graded(header) + heard) == :send(0, Run { first: 12, count })
+  })
+}
+
+test "faded packets still vote" {
+  restarts = each(false, true)
+  with_server(() => {
+    expect send_graded(first_twelve, bit => u8(bit % 2)) == :send(0, Run { first: 12, count: 7 })
+    restart_if(restarts)
+    expect send_graded(first_twelve, bit => u8(1 - bit % 2)) == accepted
+  })
+}
+
+test "a faded packet that decodes at the first try counts toward what its block took" {
+  with_server(() => {
+    expect send_graded(code.every_slice, bit => if bit == 0 { 0 } else { 1 }) == accepted
+  })
+}
+
 // ## Data from an earlier version
 
 // The server wrote this folder when it kept each waiting file in one row. `old_file` is waiting for

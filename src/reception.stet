@@ -5,6 +5,8 @@ import /share/checksum
 import /share/code { Run, SliceNumber, slice_count }
 import /share/viterbi
 import /share/votes { Votes }
+import /share/weights
+import ./learning { StartCount }
 
 const max_extra_slices = 7  // Eight are the size of a block.
 
@@ -16,8 +18,12 @@ pub type Reception {
   // doesn't go on from here, such as a late copy, casts its votes but doesn't add to this.
   pub readonly slices: Size = 0,
 
-  // The slices that have arrived, whether or not they came in turn.
+  // The slices that have arrived, whether or not they came in turn, apart from those that faded.
   pub readonly arrived: Set<SliceNumber> = Set(),
+
+  // Whether any packet has faded, and how many of `slices` were in such packets.
+  pub readonly has_faded: Bool = false,
+  pub readonly faded_slices: Size = 0,
 } where votes.bits_per_slice() == block.size + 1
 
 pub Reception is store.Row {
@@ -48,6 +54,7 @@ pub UnweightedReception is store.Row
 
 pub fn Reception.new() -> Reception {
   claim result.attempts == 0 and result.slices == 0 and result.arrived.is_empty()
+  claim not result.has_faded and result.faded_slices == 0
   claim every tally in result.votes.tallies { tally == 0 }
 
   Reception { votes: Votes.new(block.size) }
@@ -60,34 +67,59 @@ pub fn Reception.attempt(edit self, heard: Slices) -> Block? {
   claim if result is some(accepted) { accepted.bytes == viterbi.decode(@votes) }
   claim @attempts == old @attempts + 1
   claim @slices <= old @slices + heard.run.count
-  claim @slices_used() >= heard.run.count
-  claim every number: SliceNumber {
-    @arrived.has(number) == ((old @arrived).has(number) or heard.run.has(number))
+
+  // A faded packet adds nothing to what the block has taken, unless it's the first and is enough.
+  claim if weights.is_faded(heard.form, heard.bits) and (result is none or old @attempts > 0) {
+    @has_faded and @slices_used() == (old self).slices_used() and identical(@arrived, old @arrived)
+  } else {
+    @has_faded == old @has_faded
+      and @faded_slices == old @faded_slices
+      and @slices_used() >= heard.run.count
+      and every number: SliceNumber {
+        @arrived.has(number) == ((old @arrived).has(number) or heard.run.has(number))
+      }
   }
 
   // A radio that sends what it was asked for is next asked for the slices that follow.
-  claim if heard.run.first == (old self).more().first {
-    @more().first == (heard.run.first + heard.run.count) % slice_count
+  claim every start: StartCount {
+    if heard.run.first == (old self).more(start).first {
+      @more(start).first == (heard.run.first + heard.run.count) % slice_count
+    }
   }
 
   @votes.add(heard.run, heard.form, heard.bits)
   @attempts += 1
-  if heard.run.first == @slices % slice_count { @slices += heard.run.count }
-  @arrived.add_all(heard.run.numbers())
-  Block.check(viterbi.decode(@votes))
+  decoded = Block.check(viterbi.decode(@votes))
+
+  in_turn = if heard.run.first == @slices % slice_count { heard.run.count } else { 0 }
+  @slices += in_turn
+  is_first_try = decoded is not none and @attempts == 1
+  if heard.form.has_faded(heard.bits) and not is_first_try {
+    @has_faded = true
+    @faded_slices += in_turn
+  } else {
+    @arrived.add_all(heard.run.numbers())
+  }
+
+  decoded
 }
 
 // What the block has taken so far, which its crew's start is learned from.
-pub fn Reception.slices_used(self) -> Size { max(@slices, @arrived.size) }
+pub fn Reception.slices_used(self) -> Size { max(@slices - @faded_slices, @arrived.size) }
 
 // The slices to ask for after a failed attempt. Asking for one at a time would waste none, but each
 // request costs nearly three slices of header and reply, so the steps grow for a stubborn block.
-pub fn Reception.more(self) -> Run {
+// A fade says little about the block, so after one the crew's start is still the best guess.
+pub fn Reception.more(self, start: StartCount) -> Run {
   claim result.first == @slices % slice_count
-  claim result.count == 1 or 8 * result.count <= @slices
+  claim result.count == 1
+    or 8 * result.count <= @slices
+    or (@has_faded and @slices_used() + result.count <= start)
 
   // However stubborn a block is, a radio is never asked for as much as the block itself again.
   claim block.encoded_size(result.count) < block.size
 
-  Run { first: @slices % slice_count, count: (@slices / 8).clamp(1, max_extra_slices) }
+  step = @slices / 8
+  count = if @has_faded { max(step, start - @slices_used()) } else { step }
+  Run { first: @slices % slice_count, count: count.clamp(1, max_extra_slices) }
 }

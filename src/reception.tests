@@ -13,7 +13,7 @@ test "a block is accepted once it has enough parity, and worse noise takes more"
   sent = some_block(edit rng)
   var decoded = reception.attempt(through_forest(sent, Run { first: 0, count: 9 }, noise, edit rng))
   while decoded is none and reception.slices <= most {
-    decoded = reception.attempt(through_forest(sent, reception.more(), noise, edit rng))
+    decoded = reception.attempt(through_forest(sent, reception.more(12), noise, edit rng))
   }
 
   expect decoded == sent
@@ -41,14 +41,14 @@ test "copies of the same slices outvote each other's errors" {
   })
 
   expect results[0] is none and results[6] == sent
-  expect reception.more() == Run { first: 12, count: 1 }
+  expect reception.more(12) == Run { first: 12, count: 1 }
 }
 
 test "pure noise is never accepted, and the block still decodes after it" {
   var rng = random.new(1), reception = Reception.new()
   sent = some_block(edit rng)
   for _ in 0..30 {
-    expect reception.attempt(through_forest(sent, reception.more(), 0.5, edit rng)) is none
+    expect reception.attempt(through_forest(sent, reception.more(12), 0.5, edit rng)) is none
   }
 
   _ = reception.attempt(sent.slices(code.every_slice))
@@ -60,6 +60,6 @@ test "a block that keeps failing is asked for more each time, but never for its 
   sent = some_block(edit rng)
   for count in [3, 6, 7, 7, 7, 7, 7, 7, 7] {
     expect reception.attempt(through_forest(sent, code.every_slice, 0.5, edit rng)) is none
-    expect reception.more() == Run { first: 0, count }
+    expect reception.more(12) == Run { first: 0, count }
   }
 }

@@ -9,6 +9,7 @@ import /share/code { Run }
 import /share/survey { Survey }
 import /share/viterbi
 import /share/votes { Votes }
+import /share/weights
 import /share/wire { Answer, CrewId, Request, UploadKey }
 import ./learning { Start }
 import ./reception { Reception }
@@ -161,9 +162,28 @@ pub fn State.answer(edit self, request: Request, now: Moment) -> Answer {
   }
 
   // A block that has failed is asked for one more slice, or for up to an eighth more, and always
-  // for less than the eight that are its own size.
+  // for less than the eight that are its own size. After a fade, it's asked for the rest of its
+  // crew's start, if that's more.
   claim if result is :send(_, run) and @receptions.row(request.upload) is some(failed) {
-    (run.count == 1 or 8 * run.count <= failed.slices) and run.count < 8
+    rest = start_slices(self, request.upload.crew) - failed.slices_used()
+    run.count < 8
+      and (run.count == 1
+        or 8 * run.count <= failed.slices
+        or (failed.has_faded and run.count <= rest))
+      and (not failed.has_faded or run.count >= min(rest, 7))
+  }
+
+  // A block is marked as faded by a faded packet of its own, which adds nothing to what it took.
+  claim if result is :send(number, _)
+      and is_valid(old self)
+      and number == accepted_count(old self, request.upload)
+      and wanted_parity(old self, request) is some(heard) {
+    key = request.upload
+    if weights.is_faded(heard.form, heard.bits) {
+      has_faded(self, key) and used_count(self, key) == used_count(old self, key)
+    } else {
+      has_faded(self, key) == has_faded(old self, key)
+    }
   }
 
   // A crew's start rises only as a block of its own is accepted, which had failed before.
@@ -272,7 +292,8 @@ fn State.next_block(self, key: UploadKey) -> u16 {
 }
 
 fn State.wanted_slices(self, key: UploadKey) -> Run {
-  @receptions.get(key)?.more() else Run { first: 0, count: @start_of(key.crew).slices }
+  start = @start_of(key.crew).slices
+  @receptions.get(key)?.more(start) else Run { first: 0, count: start }
 }
 
 fn State.start_of(self, crew: CrewId) -> Start { @starts.get(crew) else Start.new() }
@@ -284,7 +305,12 @@ fn State.attempt(edit self, key: UploadKey, heard: Slices) -> Block? {
   claim (result is not none) == checksum.passes(decode_with(old self, key, heard))
   claim if result is some(accepted) { accepted.bytes == decode_with(old self, key, heard) }
   claim attempt_count(self, key) == attempt_count(old self, key) + 1
-  claim used_count(self, key) >= heard.run.count
+  claim if weights.is_faded(heard.form, heard.bits)
+      and (result is none or attempt_count(old self, key) > 0) {
+    has_faded(self, key) and used_count(self, key) == used_count(old self, key)
+  } else {
+    has_faded(self, key) == has_faded(old self, key) and used_count(self, key) >= heard.run.count
+  }
 
   var reception = @receptions.get(key) else Reception.new()
   decoded = reception.attempt(heard)

@@ -228,6 +228,18 @@ test "as the forest changes, a block that decodes at once is never followed by a
   }
 }
 
+test "after a fade, what's asked for follows the crew's start as it is now" {
+  var state = State {}
+  sent = Transfer(7, file_of(2))
+  parity = as_heard(sent, 0, Run { first: 0, count: 12 }, :lost)
+  _ = state.answer(Request { tag: 0, upload: sent.key, parity }, today)
+  expect state.hear(sent, 0, Run { first: 12, count: 7 }) == :send(0, Run { first: 19, count: 5 })
+
+  other = Transfer(7, file_of(2, name: "other.csv"))
+  expect state.hear(other, 0, Run { first: 0, count: 9 }) == :send(1, Run { first: 0, count: 9 })
+  expect state.offer(sent.key) == :send(0, Run { first: 19, count: 2 })
+}
+
 // ## Learning against a plain model
 
 // How far the runs get through the slices, if only those that go on from there are counted.
@@ -240,35 +252,70 @@ fn slices_in_turn(runs: [Run]) -> Int {
   count
 }
 
-fn slices_taken(runs: [Run]) -> Int {
-  numbers = runs.flat_map(run => List.filled_by(run.count, i => (run.first + i) % 24))
-  max(slices_in_turn(runs), Set.of(numbers).size)
+// `faded` says which of the runs to leave out.
+fn slices_taken(runs: [Run], faded: [Bool]) -> Int {
+  var in_turn = 0, numbers = Set<Int>()
+  for at, run in runs {
+    if faded[at] { continue }
+    if run.first == slices_in_turn(runs[..at]) % 24 { in_turn += run.count }
+    numbers.extend(List.filled_by(run.count, i => (run.first + i) % 24))
+  }
+
+  max(in_turn, numbers.size)
 }
 
-data Packet { run: Run, is_in_turn: Bool, is_noisy: Bool }
+// How a packet is heard. A faint one has faded, but by so little that it may decode.
+table Air | has_faded: Bool {
+  clear   | false
+  noisy   | false
+  graded  | false
+  faint   | true
+  lost    | true
+}
+
+fn as_heard(sent: Transfer, number: u16, run: Run, air: Air, seed: Int = 1) -> Parity {
+  clean = sent.parity(number, run)?.slices.bits else panic("the file has that block")
+  var rng = random.new(seed)
+  bits = match air {
+    :clear => clean
+    :noisy => forest.garble(clean, 0.1, edit rng)
+    :graded => weights.grade(forest.garble(clean, 0.05, edit rng), _ => u8(rng.between(1, 7)))
+    :faint => weights.grade(clean, bit => if bit == 0 { 0 } else { 1 })
+    :lost => weights.grade(rng.bytes(clean.size), _ => 0)
+  }
+
+  form: weights.Form = if air is :clear | :noisy { :plain } else { :graded }
+  Parity { block: number, slices: Slices { run, form, bits } }
+}
+
+data Packet { run: Run, is_in_turn: Bool, air: Air }
 type Packets = List<Packet> where it.size <= 16
 
 test "whatever slices arrive, a start is learned from what each block took" (packets: Packets) {
   sent = Transfer(7, file_of(17))
-  var state = State {}, rng = random.new(1), start = Start.new()
-  var number: u16 = 0, runs = List<Run>()
-  for packet in packets {
+  var state = State {}, start = Start.new()
+  var number: u16 = 0, runs = List<Run>(), faded = List<Bool>()
+  for seed, packet in packets {
     first = if packet.is_in_turn { slices_in_turn(runs) % 24 } else { packet.run.first }
     run = Run { ..packet.run, first }
     runs.push(run)
-    var parity = sent.parity(number, run) else panic("the file has more blocks than are sent")
-    if packet.is_noisy {
-      parity.slices.bits = forest.garble(parity.slices.bits, 0.1, edit rng)
-    }
+    faded.push(packet.air.has_faded)
 
+    parity = as_heard(sent, number, run, packet.air, seed)
     answer = state.answer(Request { tag: 0, upload: sent.key, parity }, today)
     if answer is :send(asked, _) and asked == number {
-      count = slices_in_turn(runs)
-      expect answer == :send(number, Run { first: count % 24, count: (count / 8).clamp(1, 7) })
+      reached = slices_in_turn(runs)
+      var count = (reached / 8).clamp(1, 7)
+      if faded.has(true) {
+        count = min(max(count, start.slices - slices_taken(runs, faded)), 7)
+      }
+
+      expect answer == :send(number, Run { first: reached % 24, count })
     } else {
-      start.learn(runs.size, slices_taken(runs))
+      start.learn(runs.size, slices_taken(runs, if runs.size == 1 { [false] } else { faded }))
       number += 1
       runs.clear()
+      faded.clear()
       expect answer == :send(number, Run { first: 0, count: start.slices })
     }
   }

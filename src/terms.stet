@@ -133,6 +133,10 @@ spec fn used_count(state: State, key: UploadKey) -> Int {
   state.receptions.row(key)?.slices_used() else 0
 }
 
+spec fn has_faded(state: State, key: UploadKey) -> Bool {
+  state.receptions.row(key)?.has_faded else false
+}
+
 spec fn start_slices(state: State, crew: CrewId) -> Int { state.starts.row(crew)?.slices else 12 }
 
 spec fn is_wanted(state: State, key: UploadKey, number: u16) -> Bool {
