@@ -5,12 +5,19 @@ import random
 import tasks
 import /share/forest { Noise }
 import /share/transfer { Transfer }
+import /share/weights { Form }
 import /share/wire { Answer, Reply, Request }
 
 // The radio gives up after this many requests in a row that get it no further.
 const max_stalls = 60
 
-pub data Link { socket: net.Socket, noise: Noise, rng: random.Rng, wait: Duration }
+pub data Link {
+  socket: net.Socket,
+  noise: Noise,
+  rng: random.Rng,
+  wait: Duration,
+  form: Form = :plain,  // how the gateway passes requests on
+}
 
 pub type Report { packets: Int = 0, slices: Int = 0, starts: List<Int> = [], block: u16? = none }
 
@@ -39,7 +46,8 @@ pub fn Link.upload(edit self, sent: Transfer) -> Report {
 
 // Returns none if no reply to this request could be read in time.
 pub fn Link.exchange(edit self, request: Request) -> Answer? {
-  _ = Udp.write(@socket, forest.garble(request.encode(), @noise, edit @rng))
+  datagram = @as_heard(request)
+  _ = Udp.write(@socket, datagram)
   tasks.limit_waits(@wait, () => {
     loop {
       var bytes = List<u8>()
@@ -53,6 +61,14 @@ pub fn Link.exchange(edit self, request: Request) -> Answer? {
       if reply.tag == request.tag and reply.digest == request.upload.digest { return reply.answer }
     }
   })
+}
+
+// Returns the datagram that reaches the server.
+fn Link.as_heard(edit self, request: Request) -> List<u8> {
+  match @form {
+    :plain => forest.garble(request.encode(), @noise, edit @rng)
+    :graded => forest.garble_and_grade(request.encode(), @noise, edit @rng)
+  }
 }
 
 fn Report.count(edit self, request: Request) {

@@ -1,4 +1,4 @@
-// radio --to HOST:PORT --crew NUMBER [--noise CHANCE] FILE
+// radio --to HOST:PORT --crew NUMBER [--noise CHANCE] [--graded] FILE
 //
 // Uploads a file as a crew's radio does, through a simulated forest. It's for trying the server.
 import cli
@@ -18,6 +18,7 @@ data Options {
   to: settings.Peer,    // where the server listens
   crew: CrewId,         // the crew's number
   noise: Noise = 0.0,   // the chance that each bit is flipped, in both directions
+  graded: Bool,         // play the gateway too, and say how clearly each bit was heard
   seed: Int = 1,        // chooses which bits are flipped
   wait: Duration = 1s,  // how long to wait for each reply
 }
@@ -41,6 +42,7 @@ fn main() {
     noise: options.noise,
     rng: random.new(options.seed),
     wait: options.wait,
+    form: if options.graded { :graded } else { :plain },
   }
 
   report = radio.upload(Transfer(options.crew, file))

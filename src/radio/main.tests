@@ -16,11 +16,11 @@ fn with_server(scene: fn()) {
   )
 }
 
-fn upload(crew: Int, noise: F64) -> CommandResult {
+fn upload(crew: Int, noise: F64, options: Str = "") -> CommandResult {
   arguments = "--to server:8090 --crew {crew} --noise {noise} --seed {crew} field/plot.csv"
   truck = host("truck-{crew}")
   truck.write_file("field/plot.csv", trees)
-  truck.run_command(arguments, program: "radio")
+  truck.run_command("{arguments} {options}".trim(), program: "radio")
 }
 
 fn is_delivered(crew: Int) -> Bool {
@@ -41,6 +41,16 @@ test "a file crosses a clear link, and isn't sent a second time" {
 test "crews in different forests upload at once" {
   with_server(() => {
     results = tasks.map_index(4, crew => upload(crew, 0.04 * F64(crew)))
+    for crew, result in results { expect result.exit_code == 0 and is_delivered(crew) }
+  })
+}
+
+test "crews with and without a grading gateway upload at once" {
+  with_server(() => {
+    results = tasks.map_index(6, crew => {
+      upload(crew, 0.06 * F64(crew / 2), if crew % 2 == 0 { "--graded" } else { "" })
+    })
+
     for crew, result in results { expect result.exit_code == 0 and is_delivered(crew) }
   })
 }
