@@ -1,10 +1,12 @@
 // A stand-in for the forest, to try the server without a radio.
 import random
 import ./code
-import ./weights { max_weight }
+import ./weights { Form, max_weight }
 
 // The chance that each bit is flipped. At a half, nothing of a packet is left.
 pub type Noise = F64 where 0.0 <= it <= 0.5
+
+pub type Chance = F64 where 0.0 <= it <= 1.0
 
 pub fn garble(packet: [u8], noise: Noise, edit rng: random.Rng) -> List<u8> {
   var heard = copy packet
@@ -36,6 +38,15 @@ pub fn garble_and_grade(packet: [u8], noise: Noise, edit rng: random.Rng) -> Lis
   })
 }
 
+// Returns what's heard of that many bytes in a fade, which is nothing but guesses.
+pub fn fade(size: Size, form: Form, edit rng: random.Rng) -> List<u8> {
+  guesses = rng.bytes(size)
+  match form {
+    :plain => guesses
+    :graded => weights.grade(guesses, _ => 0)
+  }
+}
+
 // Finds by bisection how far from 0 a level has to be, for that share of bits to cross it.
 fn strength_for(noise: Noise) -> F64 {
   var weak = 0.0, strong = 40.0  // No F64 is as small as the chance of crossing from there.
@@ -59,7 +70,7 @@ test "the share of bits that are flipped is the noise" {
 fn graded_votes(noise: Noise) -> List<i32> {
   var rng = random.new(1)
   heard = garble_and_grade(List.filled(10_000, u8(0xff)), noise, edit rng)
-  List.filled_by(80_000, bit => weights.Form.graded.vote(heard, bit))
+  List.filled_by(80_000, bit => Form.graded.vote(heard, bit))
 }
 
 test "a gateway hears that share of bits flipped too" {
@@ -78,4 +89,13 @@ test "a bit's weight is the logarithm of the odds that it's right" {
   }
 
   expect graded_votes(0.0).all(vote => vote == 7) and graded_votes(0.5).all(vote => vote == 0)
+}
+
+test "bits that are lost in a fade are random, and weigh 0 if they're graded" {
+  var rng = random.new(1)
+  graded = fade(1_250, :graded, edit rng)
+  expect graded.size == 5_000 and graded.all(byte => (byte & 0x77) == 0)
+  for heard in [graded, fade(1_250, :plain, edit rng)] {
+    expect 4_800 <= heard.sum(byte => byte.count_ones()) <= 5_200
+  }
 }

@@ -26,6 +26,7 @@ expect_cost() {
 
 expect_cost 1 16 --noise 0.05
 expect_cost 2 24 --noise 0.1
+expect_cost 3 15 --noise 0.01 --fades 0.1
 
 kill $server
 wait $server

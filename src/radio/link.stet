@@ -3,7 +3,7 @@ import error
 import net
 import random
 import tasks
-import /share/forest { Noise }
+import /share/forest { Chance, Noise }
 import /share/transfer { Transfer }
 import /share/weights { Form }
 import /share/wire { Answer, Reply, Request }
@@ -17,17 +17,24 @@ pub data Link {
   rng: random.Rng,
   wait: Duration,
   form: Form = :plain,  // how the gateway passes requests on
+  fades: Chance = 0.0,  // the chance that a packet's parity is lost
 }
 
 pub type Report { packets: Int = 0, slices: Int = 0, starts: List<Int> = [], block: u16? = none }
 
 pub fn Link.upload(edit self, sent: Transfer) -> Report {
   var request = Request { tag: 0, upload: sent.key }, report = Report {}
-  var latest: Answer? = none, stalls = 0
+  var latest: Answer? = none, stalls = 0, was_parity_lost = false
   while stalls < max_stalls {
     report.count(request)
-    answer = @exchange(request)
-    stalls = if answer is none or answer == latest { stalls + 1 } else { 0 }
+
+    // With no fades nothing is drawn, so a seed flips the bits that it always has.
+    if request.parity is not none { was_parity_lost = @fades > 0.0 and @rng.chance(@fades) }
+    answer = @exchange(request, was_parity_lost)
+
+    // The server asks for new slices after a fade, though the block is no nearer to decoding.
+    is_in_fade = was_parity_lost and answer is some(:send(number, _)) and number == report.block
+    stalls = if answer is none or answer == latest or is_in_fade { stalls + 1 } else { 0 }
     latest = answer else latest
 
     request.tag +%= 1
@@ -45,8 +52,8 @@ pub fn Link.upload(edit self, sent: Transfer) -> Report {
 }
 
 // Returns none if no reply to this request could be read in time.
-pub fn Link.exchange(edit self, request: Request) -> Answer? {
-  datagram = @as_heard(request)
+pub fn Link.exchange(edit self, request: Request, loses_parity: Bool = false) -> Answer? {
+  datagram = @as_heard(request, loses_parity)
   _ = Udp.write(@socket, datagram)
   tasks.limit_waits(@wait, () => {
     loop {
@@ -64,11 +71,19 @@ pub fn Link.exchange(edit self, request: Request) -> Answer? {
 }
 
 // Returns the datagram that reaches the server.
-fn Link.as_heard(edit self, request: Request) -> List<u8> {
-  match @form {
+fn Link.as_heard(edit self, request: Request, loses_parity: Bool) -> List<u8> {
+  var heard = match @form {
     :plain => forest.garble(request.encode(), @noise, edit @rng)
     :graded => forest.garble_and_grade(request.encode(), @noise, edit @rng)
   }
+
+  if loses_parity and request.parity is some(parity) {
+    lost = forest.fade(parity.slices.bits.size, @form, edit @rng)
+    heard.truncate(heard.size - lost.size)
+    heard.append(lost)
+  }
+
+  heard
 }
 
 fn Report.count(edit self, request: Request) {

@@ -1,4 +1,4 @@
-// radio --to HOST:PORT --crew NUMBER [--noise CHANCE] [--graded] FILE
+// radio --to HOST:PORT --crew NUMBER [--noise CHANCE] [--graded] [--fades CHANCE] FILE
 //
 // Uploads a file as a crew's radio does, through a simulated forest. It's for trying the server.
 import cli
@@ -6,7 +6,7 @@ import error
 import io
 import random
 import settings
-import /share/forest { Noise }
+import /share/forest { Chance, Noise }
 import /share/survey { Survey }
 import /share/transfer { Transfer }
 import /share/wire { CrewId }
@@ -19,6 +19,7 @@ data Options {
   crew: CrewId,         // the crew's number
   noise: Noise = 0.0,   // the chance that each bit is flipped, in both directions
   graded: Bool,         // play the gateway too, and say how clearly each bit was heard
+  fades: Chance = 0.0,  // the chance that a packet's parity is lost in a fade
   seed: Int = 1,        // chooses which bits are flipped
   wait: Duration = 1s,  // how long to wait for each reply
 }
@@ -43,6 +44,7 @@ fn main() {
     rng: random.new(options.seed),
     wait: options.wait,
     form: if options.graded { :graded } else { :plain },
+    fades: options.fades,
   }
 
   report = radio.upload(Transfer(options.crew, file))

@@ -77,3 +77,23 @@ test "a radio gives up when nothing gets through" {
     expect result.exit_code == 1 and result.stderr.contains("nothing is getting through")
   })
 }
+
+test "a file gets through fades, graded or not" {
+  with_server(() => {
+    expect upload(7, 0.01, each("--fades 0.5", "--fades 0.5 --graded")).exit_code == 0
+    expect is_delivered(7)
+  })
+}
+
+test "a radio gives up when all of its parity is lost, though the server keeps answering" {
+  with_server(() => {
+    result = upload(7, each(0.0, 0.1), each("--fades 1", "--fades 1 --graded"))
+    expect result.exit_code == 1 and result.stderr.contains("nothing is getting through")
+  })
+}
+
+test "a chance of fades that isn't from 0 to 1 is refused" {
+  with_server(() => {
+    expect upload(7, 0.0, each("--fades=-0.1", "--fades 1.1")).exit_code == 2
+  })
+}
