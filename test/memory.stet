@@ -1,5 +1,6 @@
 // Runs the built server with less memory than its unfinished uploads take. They all have to finish.
 // By default, every place is taken by a block that has failed. slow/memory.sh has larger loads.
+// Half of the crews send graded packets.
 import cli
 import error
 import exec
@@ -11,6 +12,7 @@ import /share/block
 import /share/code { Run }
 import /share/survey { Survey }
 import /share/transfer { Transfer }
+import /share/weights { Form }
 import /share/wire { BlockCount, Request }
 import /src/radio/link { Link }
 
@@ -43,7 +45,8 @@ fn Load.each_transfer(
 ) {
   _ = tasks.map_index(crew_count, crew => {
     :ok(socket) = Udp.connect("127.0.0.1", port) else panic("the server can't be reached")
-    var radio = Link { socket, noise: 0.0, rng: random.new(crew), wait: 20s }
+    form: Form = if crew % 2 == 0 { :plain } else { :graded }
+    var radio = Link { socket, noise: 0.0, rng: random.new(crew), wait: 20s, form }
     contents = radio.rng.bytes((Int(@blocks) - 1) * block.payload_size)
     for number in 0..@files {
       file = Survey { name: "plot-{number}.csv", contents: copy contents }

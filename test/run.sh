@@ -16,18 +16,25 @@ seq 2000 >plot.csv
 
 upload --crew 65535 --noise 0.001 "$largest" &
 radios=$!
+upload --crew 65534 --noise 0.001 --graded "$largest" &
+radios="$radios $!"
 for crew in $(seq 20); do
   upload --crew "$crew" --seed "$crew" --noise "0.0$((crew % 10))" plot.csv >/dev/null &
   radios="$radios $!"
 done
+
+# In this much noise a crew comes to start with all 24 slices, which make the largest datagram.
+upload --crew 21 --noise 0.13 --graded --fades 0.1 plot.csv &
+radios="$radios $!"
 for radio in $radios; do wait "$radio"; done
 
 for _ in $(seq 100); do
-  [ "$(grep -c 'delivered' server.log)" -lt 21 ] || break
+  [ "$(grep -c 'delivered' server.log)" -lt 23 ] || break
   sleep 0.1
 done
 cmp "$largest" surveys/crew-65535/*.csv
-for crew in $(seq 20); do cmp plot.csv "surveys/crew-$crew"/plot.*.csv; done
+cmp "$largest" surveys/crew-65534/*.csv
+for crew in $(seq 21); do cmp plot.csv "surveys/crew-$crew"/plot.*.csv; done
 
 kill $server
 wait $server
