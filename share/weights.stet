@@ -29,18 +29,24 @@ pub spec fn vote_at(form: Form, packet: [u8], bit: Int) -> Int {
   }
 }
 
+// A bit of weight 0 casts the same vote whichever way it was heard, which is none.
+pub proof fn guesses_cast_no_vote(packet: [u8], at: Size) {
+  require at < packet.size
+  claim if packet[at] / 16 % 8 == 0 { vote_at(:graded, packet, 2 * at) == 0 }
+  claim if packet[at] % 8 == 0 { vote_at(:graded, packet, 2 * at + 1) == 0 }
+}
+
 // A bit votes with its weight, which is negative if it was heard as 0.
 pub fn Form.vote(self, packet: [u8], bit: Size) -> i32 {
   claim result == vote_at(self, packet, bit)
 
-  weight = i32(@weight(packet, bit))
-  if code.bit_at(packet, @width * bit) { weight } else { -weight }
-}
-
-fn Form.weight(self, packet: [u8], bit: Size) -> Weight {
   match self {
-    :plain => plain_weight
-    :graded => (packet[bit / 2] >> (if bit % 2 == 0 { 4 } else { 0 })) & max_weight
+    :plain => if code.bit_at(packet, bit) { i32(plain_weight) } else { -i32(plain_weight) }
+    :graded => {
+      digit = if bit % 2 == 0 { packet[bit / 2] >> 4 } else { packet[bit / 2] & 0x0f }
+      weight = i32(digit & max_weight)
+      if digit > max_weight { weight } else { -weight }
+    }
   }
 }
 
@@ -50,14 +56,23 @@ pub fn Form.has_faded(self, packet: [u8]) -> Bool {
 
   bits = 8 * packet.size / @width
   var total = 0
-  for bit in 0..bits { total += @weight(packet, bit) }
+  for bit in 0..bits {
+    invariant total == total_weight(self, packet, bit)
+
+    total += @vote(packet, bit).abs()
+  }
 
   total < bits
 }
 
 pub spec fn is_faded(form: Form, packet: [u8]) -> Bool {
   bits = 8 * packet.size / form.width
-  range_list(0, bits).sum(bit => vote_at(form, packet, bit).abs()) < bits
+  total_weight(form, packet, bits) < bits
+}
+
+spec fn total_weight(form: Form, packet: [u8], count: Int) -> Int {
+  if count <= 0 { return 0 }
+  total_weight(form, packet, count - 1) + vote_at(form, packet, count - 1).abs()
 }
 
 // Returns the graded form of a plain packet.
