@@ -1,6 +1,6 @@
 # Extra Parity on Request
 
-A UDP server that receives timber survey files from weak radios. A radio sends each block with only some of its parity. If the block's checksum fails, the server keeps what it heard, asks for a little more, and decodes it all together with the Viterbi algorithm. It learns how much each crew should start with, and delivers the finished files to a folder.
+A UDP server that receives timber survey files from weak radios. A radio sends each block with only some of its parity. If the block's checksum fails, the server keeps what it heard, asks for a little more, and decodes it all together with the Viterbi algorithm. Gateways may say how sure they are of each bit, so that a guess doesn't outvote a clear one. The server learns how much each crew should start with, and delivers the finished files to a folder.
 
 ## Trying it
 The project includes a radio, which flips bits in both directions as the forest would.
@@ -12,23 +12,29 @@ The project includes a radio, which flips bits in both directions as the forest 
     sleep 1 && cmp tmp/plot.csv tmp/surveys/crew-7/plot.*.csv
     kill $!
 
+The radio has two more options, which are independent:
+- `--graded` makes it play the gateway too. Its requests cross bell-curve noise that flips the share of bits given by `--noise`, and each bit is weighted by how it was heard. With no noise, every weight is 7. Replies cross the forest as before.
+- `--fades CHANCE`, from 0 to 1, is the chance that a packet's parity is lost in a fade, while its header fares as usual. Lost bits are random, and weigh 0 if they're graded.
+
 Just after the last reply, the file appears as `crew-7/plot.29e184ac2b9d7fd2.csv`. Its digest is in its name, so a new version doesn't replace an old one. `--data` holds unfinished uploads, files that have yet to be delivered and what has been learned, so they all outlast a restart. Crews don't sign in, so keep the port on the gateways' network. Whoever can reach it can upload as any crew, disturb an upload, or take every place for 30 days with 2,000 small packets.
+
+**The gateways' network must carry datagrams of 4,896 bytes** if they grade packets. That's more than one Ethernet frame holds, so it has to pass IP fragments or larger frames.
 
 The server needs 64 MB of memory. That covers 20,000 finished files that are waiting because their folder can't be written, whatever their sizes, and each one beyond that needs up to 1 KB more. Their contents stay in the data folder, and are read 16 KiB at a time for delivery. Unfinished uploads are there too, and may come to 9 GB before the store's own overhead. While large files are being delivered, a reply may take a tenth of a second.
 
-Earlier versions kept waiting files in memory. The first start on their data moves those files to disk before it listens, so that one start needs as much memory as the earlier version did, and room in the data folder for a second copy of them. Back the folder up first, since an earlier version can't open it afterward.
+An earlier version's data opens, but back the folder up first, since that version can't open it afterward. The earliest versions kept waiting files in memory. The first start on their data moves those files to disk before it listens, so that one start needs as much memory as they did, and room in the data folder for a second copy of them.
 
-This is what that file of 130 blocks cost, in one run at each level of noise. Eight slices are the size of a block.
+This is what that file of 130 blocks cost, in one run of each kind. Each cell has the slices for a block, and then its packets in parentheses. Eight slices are the size of a block.
 
-| Bits flipped | Slices a block | Packets a block |
-|-:|-:|-:|
-| 0% | 9.1 | 1.0 |
-| 1% | 11.8 | 1.3 |
-| 5% | 19.3 | 1.4 |
-| 10% | 29.4 | 2.9 |
-| 12% | 40.8 | 7.6 |
+| Bits flipped | Plain | Graded | Plain, `--fades 0.1` | Graded, `--fades 0.1` |
+|-:|-:|-:|-:|-:|
+| 0% | 9.1 (1.0) | 9.1 (1.0) | 21.2 (2.1) | 9.7 (1.1) |
+| 1% | 11.8 (1.3) | 9.4 (1.1) | 21.2 (2.0) | 10.5 (1.3) |
+| 5% | 19.3 (1.4) | 13.7 (1.4) | 26.7 (2.3) | 15.3 (1.6) |
+| 10% | 29.4 (2.7) | 20.2 (1.5) | 35.8 (4.2) | 21.6 (1.7) |
+| 12% | 40.2 (7.5) | 22.9 (1.7) | 51.4 (10.3) | 26.1 (2.2) |
 
-A packet whose header is beyond repair is dropped with its parity. That happens to a fifth of them at 12%, and to most beyond that. A packet that arrives twice votes twice, so at 5% a block whose first packet is repeated takes 20 slices in place of 18.
+A packet whose header is beyond repair is dropped with its parity. That happens to a fifth of plain ones at 12%, and to most beyond that. A packet that arrives twice votes twice, so at 5% a plain block whose first packet is repeated takes 20 slices in place of 18.
 
 ## The protocol
 Numbers are big-endian, and bits go highest first.
@@ -53,12 +59,22 @@ Numbers are big-endian, and bits go highest first.
 
 A radio begins with a header whose last three fields are 0, which asks what to send, and then does what each reply says. If no reply with its tag comes, it asks again in the same way. That also resumes an upload after any break.
 
+**A graded packet** is a request in which the gateway has replaced every bit, header included, by four: the bit as heard, and then its *weight*, from 0 to 7. The byte F2 is a 1 of weight 7 and then a 0 of weight 2. Gateways give the natural logarithm of the odds that the bit is right, rounded, and 7 at most. Radios send the same as ever, the version stays 1, and replies are never graded.
+
+A graded packet has 288 bytes, and 192 more for each slice. No *plain* packet has such a size, so the size alone tells them apart. A packet whose size doesn't fit its header is dropped.
+
+A bit votes with its weight, and decoding finds the header or the block whose agreeing bits weigh the most. Every bit of a plain packet weighs 4, and so does every bit that an earlier version saved. Both kinds may be mixed, even within one block.
+
+**A fade.** A packet has *faded* if the weights of its parity, leaving out its header, average less than 1. It still votes, counts as an attempt, takes or keeps its upload's place, and decides which slice comes next. But it says little about the block or the forest:
+- It's left out of what the block *took*, which the crew's start is learned from, unless the block decodes from its first packet.
+- Each further request for that block is for the usual number of slices, or for the crew's current start less what the block has taken so far if that's more. It's still 7 at most.
+
 ## How sure it is
 **Proved,** for each of the rules in NOTES.md:
-1. **Checksums.** An upload moves on exactly when the decoded bytes pass their checksum. Those bytes are the block that's saved, and it stays as it is until the upload ends.
-2. **Parity.** Each attempt at a block decodes the sum of every packet that was saved for it since it became the wanted one. Nothing but parity for that block begins or changes an upload, with one exception: it may be forgotten if it has had none for 30 days, and a new upload finds the server or its own crew full.
+1. **Checksums.** An upload moves on exactly when the decoded bytes pass their checksum, whatever the weights. Those bytes are the block that's saved, and it stays as it is until the upload ends.
+2. **Parity.** Each attempt at a block decodes the sum of every packet that was saved for it since it became the wanted one. Each bit adds exactly its weight, so one of weight 0 adds nothing. Nothing but parity for that block begins or changes an upload, with one exception: it may be forgotten if it has had none for 30 days, and a new upload finds the server or its own crew full.
 3. **Starts.** A block that hasn't been tried is asked for with its crew's start. That rises only when a block of the crew's own is accepted after a failed attempt. It falls by more than one only when a block decodes from a single packet, and then not below the number of slices in that packet, whichever they were.
-4. **A little more.** After a failed attempt, the server asks for one slice, or for at most an eighth of what it has received. That's always less than the size of the block. If the radio sent the slices that it was asked for, these are the ones that follow.
+4. **A little more.** After a failed attempt, the server asks for one slice, or for at most an eighth of what it has received. Only if the block has had a faded packet may it ask for more, and then for no more than the crew's start less what the block has taken. A faded packet adds nothing to that count while the block fails. A request is always less than the size of the block. If the radio sent the slices that it was asked for, these are the ones that follow.
 5. **The right file.** A file goes in the outbox exactly when its accepted blocks, in order, are that file as the protocol packs it, and have the digest that the radio gave. Before its last block, an upload is refused only if it has too many blocks, or if it's new and the server or its crew is full.
 6. **No lost file.** A radio is told that its file has arrived only after a file with that digest was saved in the outbox. It stays there unchanged until each piece of its contents has been written in turn, and a durable save has succeeded. Taking it out removes its blocks and changes nothing else that's saved, and the server never removes a delivered file.
 
@@ -72,14 +88,15 @@ A radio begins with a header whose last three fields are 0, which asks what to s
 **Checked as it runs:** a file's name can't leave its folder.
 
 **Only tested:**
-- The decoder finds the message that best fits what was heard.
-- Packets, checksums and digests are as described above, and packets read back as they were written. The names that are allowed are those in NOTES.md.
-- A crew's start comes down from the fourth first-try block in a row, and settles near what its forest needs. What a block took is counted as NOTES.md says.
+- The decoder finds the message that best fits what was heard, and a bit of weight 0 doesn't sway it.
+- Packets of both kinds, checksums and digests are as described above, and packets read back as they were written. The names that are allowed are those in NOTES.md.
+- A crew's start comes down from the fourth first-try block in a row, and settles near what its forest needs. What a block took, and the exact number of slices to ask for, are as NOTES.md says.
 - Requests get replies, and mixed uploads agree with a plain model. Parity and starts outlast a power failure.
 - A file in the outbox does get delivered, whole and despite crashes and disk faults, to its crew's folder and under a name that no other version has. One that can't be is tried once a minute.
-- An earlier version's data opens, and its waiting file is moved and delivered, despite crashes and disk faults.
+- An earlier version's data opens, and its waiting file is moved and delivered, despite crashes and disk faults. The bits that it saved weigh 4.
+- The sample radio's noise, weights and fades are as described above. Graded, the example file costs at most 16 slices a block at 5%, 24 at 10%, and 15 at 1% with `--fades 0.1`.
 - Whether a finished upload that's refused gets kind 3 or 4.
 - The limits in NOTES.md are enforced, and the right upload gives up its place.
-- The largest file arrives alongside twenty noisy crews on real sockets.
-- Uploads that fill every place all finish in 64 MB. So do twenty of 4 MiB at once, in slow/memory.sh, which takes minutes and is run by hand.
+- The largest file arrives, plain and graded, alongside twenty noisy crews on real sockets.
+- Uploads that fill every place all finish in 64 MB, with half of them graded. So do twenty of 4 MiB at once, in slow/memory.sh, which takes minutes and is run by hand.
 - Waiting files don't stop uploads (rule 7). The gate tries 18 MiB of them in 32 MB. slow/backlog.sh, also run by hand, tries up to 100 MiB in 64 MB, in files of several sizes.
