@@ -5,7 +5,7 @@ None.
 
 ## Rules that must always hold
 1. However sure a gateway is, a block is accepted only when its decoded bytes pass their checksum.
-2. Every bit of parity that the server has received counts with exactly its weight in every later attempt at that block, even after a restart. A bit of weight 0 never sways what's decoded. The one exception is an upload that's forgotten, as below.
+2. Every bit of parity that the server has received counts with exactly its weight in every later attempt at that block, even after a restart. The one exception is an upload that's forgotten, as below. A bit of weight 0 never sways what's decoded.
 3. A crew whose recent blocks all decoded on the first try is never told to start with more.
 4. When a block fails, the crew is asked for only a little more parity, and not for the whole block again.
 5. A delivered file is exactly the file that the crew sent.
