@@ -1,7 +1,7 @@
 # Notes
 
 ## Open questions
-None.
+- **Should `--least-start` override rule 3?** Its ticket has every known crew go up to the least start, but doesn't mention that rule, which SPEC.md gives too. So the rule stands: a crew whose latest accepted block decoded on the first try keeps its lower start until a block fails. After a dry spell that's most crews, and each pays for one failed block. One such block counts as "recent blocks", as it always has in the claims for that rule.
 
 ## Rules that must always hold
 1. However sure a gateway is, a block is accepted only when its decoded bytes pass their checksum.
@@ -11,6 +11,8 @@ None.
 5. A delivered file is exactly the file that the crew sent.
 6. Once a crew is told that its file has arrived, that file is never lost, and is delivered exactly as sent.
 7. The size of the files waiting for delivery never stops an upload while the data folder has room.
+8. Learning never brings a start down below the least start.
+9. Changing the least start loses no unfinished upload, and none of its parity.
 
 ## Other rules
 - Crews don't sign in. The port stays on the gateways' network.
@@ -21,12 +23,15 @@ None.
 - A file's blocks are taken in order. Parity for any other block is ignored, and the reply says which is wanted.
 - Slices that don't begin where the server asked are used in decoding, but don't change what's asked for next. So they may be asked for again.
 - What a block took is the greater of two counts: the slices that came in turn, and the different slices that arrived, which are 24 at most. Both leave out faded packets, unless the block decodes from its first packet. Slices that were saved before the second count was kept are only in the first.
-- A block that has failed is asked for an eighth of the slices that came in turn, faded or not, and for 1 at least. Once it has had a faded packet, it's asked for its crew's current start less what it has taken, if that's more. It's never asked for more than 7.
+- A block that has failed is asked for an eighth of the slices that came in turn, faded or not, and for 1 at least. Once it has had a faded packet, it's asked for its crew's current start or the least start, whichever is more, less what it has taken, if that's more. It's never asked for more than 7.
 - A refusal isn't remembered. A radio that misses one and asks again is told to send the file from its start.
 - A packet is dropped with its parity, and gets no reply, if its header is beyond repair or its size is wrong. Nor does it get one if it can't be saved.
 - The server never gives up on a block. The sample radio stops after 60 requests in a row that get it no further. Parity that it lost in a fade gets it no further, unless the block is accepted.
 - A file is refused as packed wrongly if anything follows its contents but zeros to the end of that block.
-- A new crew starts with 12 slices. After a block that took more than one try, the start rises halfway to what that block took, up to 24.
+- The least start is `--least-start`, from 9 to 24, and 9 by default. Any other value stops the server before it listens. It isn't saved.
+- A new crew starts with 12 slices or the least start, whichever is more. A known crew whose start is lower goes up to the least start at once, unless its latest accepted block decoded on the first try. That crew's start stays where it is until one of its blocks is accepted after a failure.
+- A start is saved only when a block is accepted, and is learned from the start as the option has left it, even if the radio was asked for that block under another least start.
+- After a block that took more than one try, the start rises halfway to what that block took, up to 24. It rises from the least start if that's more, whatever the crew's earlier blocks did.
 - A file may have 4 MiB. Its name is 1 to 128 bytes of UTF-8, with no slash, backslash, control character, line or paragraph separator or mark that changes the direction of text, and no dot at the start.
 - A crew may have 100 unfinished uploads, and the server 2,000. An upload takes its place with its first parity, so asking what to send reserves nothing.
 - If a new upload finds no place, the one that has gone longest without parity is forgotten, provided that's 30 days or more by the server's clock. If its crew comes back, the file starts over.
