@@ -2,6 +2,8 @@
 //
 // Too many waste airtime on every block, and too few waste a request. So the start rises quickly
 // when a block needs more, and after a few that don't, it comes down until one does.
+//
+// The office may set a least start. That isn't saved, so it's applied each time a start is used.
 import server/store
 import /share/code { slice_count }
 
@@ -22,27 +24,43 @@ pub Start is store.Row
 
 pub fn Start.new() -> Start { Start {} }
 
+// What a block that hasn't been tried is asked for. A crew whose latest block decoded at once is
+// never told to start with more, so the least start doesn't lift it.
+pub fn Start.for_new_block(self, least: StartCount) -> StartCount {
+  if @streak > 0 { @slices } else { max(@slices, least) }
+}
+
+// The start that a block goes by once it has failed, whatever the blocks before it did.
+pub fn Start.for_failed_block(self, least: StartCount) -> StartCount { max(@slices, least) }
+
 // Learns from a block that was accepted after that many attempts, with that many slices.
-pub fn Start.learn(edit self, attempts: Size, slices_used: Size) {
+pub fn Start.learn(edit self, attempts: Size, slices_used: Size, least: StartCount) {
   claim @streak == if attempts == 1 { old @streak + 1 } else { 0 }
 
   // However many blocks count as recent, a crew whose latest decoded at once doesn't start with
-  // more than before, or with more than that block needed.
-  claim if @streak > 0 { @slices <= old @slices and @slices <= max(slices_used, 9) }
+  // more than before, or with more than that block needed unless that's below the least start.
+  claim if @streak > 0 {
+    @slices <= (old self).for_new_block(least) and @slices <= max(slices_used, least)
+  }
+
+  // A start never comes down below the least start, and only a run of first tries stays below it.
+  claim @slices >= least or (old @streak > 0 and @streak > 0 and @slices == old @slices)
 
   // A crew isn't left sending too much, or too little, and isn't sent past what it needed.
-  claim if @streak >= 4 { @slices < old @slices or @slices == 9 }
-  claim if attempts > 1 and slices_used > old @slices {
-    (@slices > old @slices or @slices == 24) and @slices <= slices_used
+  claim if @streak >= 4 { @slices < old @slices or @slices <= least }
+  claim if attempts > 1 and slices_used > max(old @slices, least) {
+    (@slices > max(old @slices, least) or @slices == 24) and @slices <= slices_used
   }
 
   if attempts == 1 {
+    start = @for_new_block(least)
     @streak += 1
-    lowered = if @streak >= recent_blocks { @slices - 1 } else { @slices }
-    @slices = max(min(lowered, slices_used), fewest_slices)
+    lowered = if @streak >= recent_blocks { start - 1 } else { start }
+    @slices = max(min(lowered, slices_used), min(start, least))
   } else {
+    start = @for_failed_block(least)
     @streak = 0
-    halfway = (@slices + slices_used).ceil_div(2)
-    @slices = halfway.clamp(@slices, slice_count)
+    halfway = (start + slices_used).ceil_div(2)
+    @slices = halfway.clamp(start, slice_count)
   }
 }

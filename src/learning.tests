@@ -2,7 +2,7 @@
 fn starts_after(needs: [Int]) -> List<Int> {
   var start = Start.new(), starts = List<Int>()
   for need in needs {
-    if need <= start.slices { start.learn(1, start.slices) } else { start.learn(2, need) }
+    if need <= start.slices { start.learn(1, start.slices, 9) } else { start.learn(2, need, 9) }
     starts.push(start.slices)
   }
 
@@ -15,14 +15,14 @@ expect starts_after([500, 500]) == [24, 24]
 
 test "a start that another upload raised comes back to what has just worked" {
   var start = Start.new()
-  start.learn(5, 20)
-  start.learn(1, 12)
+  start.learn(5, 20, 9)
+  start.learn(1, 12, 9)
   expect start.slices == 12
 }
 
 test "a late block that needed little, but not on its first try, leaves the start alone" {
   var start = Start.new()
-  start.learn(5, 20)
-  start.learn(2, 13)
+  start.learn(5, 20, 9)
+  start.learn(2, 13, 9)
   expect start.slices == 16
 }

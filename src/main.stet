@@ -1,4 +1,4 @@
-// parity-server --listen HOST:PORT --out FOLDER [--data FOLDER]
+// parity-server --listen HOST:PORT --out FOLDER [--data FOLDER] [--least-start SLICES]
 //
 // A UDP server that receives survey files from weak radios. README.md describes its protocol.
 import cli
@@ -12,6 +12,7 @@ import server/saved_state_disk
 import server/store
 import /share/block { Block }
 import ./courier
+import ./learning { StartCount }
 import ./state { State, database }
 import ./talk
 import ./upgrade
@@ -44,19 +45,24 @@ claim never uses files except [
   saved_state.Database.attend,
 ]
 
-data Options is cli.Cli {
+data Options {
   listen: net.Address,  // where the radios' packets arrive
   out: cli.File,        // the folder that finished files are delivered to
   data: cli.File?,      // the folder for the server's own state (data by default)
+
+  // the fewest slices that a crew should start a block with
+  least_start: StartCount = 9,
 }
 
-fn serve_until_stopped(address: net.Address, out: Path) {
+Options is cli.Cli { least_start as "--least-start SLICES" }
+
+fn serve_until_stopped(address: net.Address, out: Path, least_start: StartCount) {
   io.make_folders(out)
   socket = net.listen_udp(address.host, address.port)
   Console.line("listening on {address}")
   was_told_to_stop = tasks.cancel_when(
     () => {
-      talk.serve(socket)
+      talk.serve(socket, least_start)
       tasks.is_canceled()
     },
     () => tasks.cancel_when(() => { _ = Signal.wait_for_term() }, () => courier.run(out)),
@@ -74,7 +80,7 @@ pub fn main() {
   with saved_state.Store = saved_state_disk.open_in(database, data) {
     database.upkeep().run(() => {
       upgrade.move_old_files()
-      serve_until_stopped(options.listen, out)
+      serve_until_stopped(options.listen, out, options.least_start)
     })
   }
 }

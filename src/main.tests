@@ -471,6 +471,146 @@ test "a faded packet that decodes at the first try counts toward what its block 
   })
 }
 
+// ## A least start
+
+// This takes twenty blocks.
+const long_transfer = Transfer(7, Survey { name: "long.csv", contents: List.filled(7_400, u8(1)) })
+expect long_transfer.key.block_count == 20
+
+// With none, the server isn't given the option.
+fn restart_under(least_start: Int?) {
+  option: List<Text> = if least_start is some(slices) { ["--least-start", "{slices}"] } else { [] }
+  start(arguments.map(argument => "{argument}") + option)
+}
+
+fn offer_long() -> Answer? { ask(Request { tag: 1, upload: long_transfer.key }) }
+
+fn send_long(number: u16, first: code.SliceNumber, count: code.SliceCount) -> Answer? {
+  parity = long_transfer.parity(number, Run { first, count })
+  ask(Request { tag: 1, upload: long_transfer.key, parity })
+}
+
+// Sends the first slices of a block, graded, with weight 0 on all of the parity.
+fn send_long_in_fade(number: u16, count: code.SliceCount) -> Answer? {
+  parity = long_transfer.parity(number, Run { first: 0, count })
+  packet = Request { tag: 1, upload: long_transfer.key, parity }.encode()
+  answer_to(graded(packet[..72]) + graded(packet[72..], 0))
+}
+
+fn untried(number: u16, count: code.SliceCount) -> Answer { :send(number, Run { first: 0, count }) }
+
+// Asks what to send, and sends those blocks as asked. Returns how many slices each was asked for.
+fn starts_of(first: u16, last: u16) -> List<Int> {
+  var answer = offer_long(), starts = List<Int>()
+  for number in first..=last {
+    some(:send(_, run)) = answer else panic("block {number} wasn't asked for")
+    expect answer == untried(number, run.count)
+    starts.push(run.count)
+    answer = send_long(number, 0, run.count)
+  }
+
+  starts
+}
+
+test "a new crew starts with 12 slices or the least start, whichever is more" {
+  (least_start, count) =
+    each((some(16), 16), (some(24), 24), (some(10), 12), (some(9), 12), (none, 12))
+  with_server(() => {
+    restart_under(least_start)
+    expect offer_long() == untried(0, count)
+  })
+}
+
+test "a start stops coming down at the least start" {
+  (least_start, last) = each((some(10), 10), (none, 9))
+  with_server(() => {
+    restart_under(least_start)
+    expect starts_of(0, 7) == [12, 12, 12, 12, 11, 10, last, last]
+  })
+}
+
+test "when the least start is dropped, a start comes down from where it is" {
+  with_server(() => {
+    restart_under(16)
+    expect starts_of(0, 5) == [16, 16, 16, 16, 16, 16]
+    restart_under(none)
+    expect starts_of(6, 8) == [16, 15, 14]
+  })
+}
+
+test "a block is learned from beginning at the least start, however little it took" {
+  with_server(() => {
+    restart_under(16)
+    expect send_long(0, 0, 12) == untried(1, 16)
+    expect send_long(1, 0, 6) == :send(1, Run { first: 6, count: 1 })
+    expect send_long(1, 6, 14) == untried(2, 18)
+  })
+}
+
+test "a known crew goes up to the least start, and keeps that only once a block is accepted" {
+  with_server(() => {
+    expect send_long(0, 0, 6) is some(:send(0, _))
+    expect send_long(0, 6, 8) == untried(1, 13)
+    restart_under(16)
+    expect offer_long() == untried(1, 16)
+    restart_under(none)
+    expect offer_long() == untried(1, 13)
+
+    restart_under(16)
+    expect send_long(1, 0, 16) == untried(2, 16)
+    restart_under(none)
+    expect offer_long() == untried(2, 16)
+  })
+}
+
+test "after a fade, the rest of the least start is asked for" {
+  with_server(() => {
+    restart_under(16)
+    expect send_long_in_fade(0, 16) == :send(0, Run { first: 16, count: 7 })
+    expect send_long(0, 16, 7) == :send(0, Run { first: 23, count: 7 })
+  })
+}
+
+test "a crew whose blocks decode at once isn't lifted to the least start until one fails" {
+  (blocks, count) = each((1, 12), (4, 11), (7, 9))
+  (more, learned) = each((6, 16), (14, 18))
+  next = u16(blocks)
+  with_server(() => {
+    _ = starts_of(0, next - 1)
+    restart_under(16)
+
+    // Nor does it come down any further.
+    expect starts_of(next, next + 4) == List.filled(5, count)
+
+    expect send_long(next + 5, 0, 6) == :send(next + 5, Run { first: 6, count: 1 })
+    expect send_long(next + 5, 6, more) == untried(next + 6, learned)
+  })
+}
+
+test "a block that fades goes by the least start, even if those before it decoded at once" {
+  with_server(() => {
+    expect starts_of(0, 0) == [12]
+    restart_under(16)
+    expect send_long_in_fade(1, 12) == :send(1, Run { first: 12, count: 7 })
+    expect send_long(1, 12, 7) == :send(1, Run { first: 19, count: 7 })
+
+    // No block was accepted under the option, so it has left nothing behind.
+    restart_under(none)
+    expect offer_long() == :send(1, Run { first: 19, count: 5 })
+  })
+}
+
+test "changing the least start loses no accepted block, and no parity" {
+  (earlier, later) = each((none, some(16)), (some(16), some(24)), (some(16), none))
+  with_server(() => {
+    restart_under(earlier)
+    expect send_slices(0, 0, 9) is some(:send(1, _))
+    expect send_slices(1, 0, 6) == :send(1, Run { first: 6, count: 1 })
+    restart_under(later)
+    expect send_slices(1, 6, 3) == :received and is_delivered(7, plot)
+  })
+}
+
 // ## Data from an earlier version
 
 // The server wrote this folder when it kept each waiting file in one row. `old_file` is waiting for

@@ -11,7 +11,7 @@ import /share/viterbi
 import /share/votes { Votes }
 import /share/weights
 import /share/wire { Answer, CrewId, Request, UploadKey }
-import ./learning { Start }
+import ./learning { Start, StartCount }
 import ./reception { Reception }
 
 const max_uploads = 2_000
@@ -73,7 +73,7 @@ pub State is saved_state.Stored {
 }
 
 // Takes in a request, and returns what the radio should do next.
-pub fn State.answer(edit self, request: Request, now: Moment) -> Answer {
+pub fn State.answer(edit self, request: Request, now: Moment, least_start: StartCount) -> Answer {
   // It keeps the rules for every change.
   claim if is_valid(old self) { is_valid(self) }
   claim if is_valid(old self) {
@@ -151,7 +151,7 @@ pub fn State.answer(edit self, request: Request, now: Moment) -> Answer {
 
   // A block that hasn't been tried is asked for with the crew's start.
   claim if result is :send(_, run) and @receptions.row(request.upload) is none {
-    run.first == 0 and run.count == start_slices(self, request.upload.crew)
+    run.first == 0 and run.count == start_slices(self, request.upload.crew, least_start)
   }
 
   // Moving on to the next block leaves nothing of the last one's attempts.
@@ -163,9 +163,10 @@ pub fn State.answer(edit self, request: Request, now: Moment) -> Answer {
 
   // A block that has failed is asked for one more slice, or for up to an eighth more, and always
   // for less than the eight that are its own size. After a fade, it's asked for the rest of its
-  // crew's start, if that's more.
+  // crew's start or of the least start, if that's more.
   claim if result is :send(_, run) and @receptions.row(request.upload) is some(failed) {
-    rest = start_slices(self, request.upload.crew) - failed.slices_used()
+    start = max(start_slices(self, request.upload.crew, least_start), least_start)
+    rest = start - failed.slices_used()
     run.count < 8
       and (run.count == 1
         or 8 * run.count <= failed.slices
@@ -188,7 +189,7 @@ pub fn State.answer(edit self, request: Request, now: Moment) -> Answer {
 
   // A crew's start rises only as a block of its own is accepted, which had failed before.
   claim every crew: CrewId {
-    if start_slices(self, crew) > start_slices(old self, crew) {
+    if start_slices(self, crew, least_start) > start_slices(old self, crew, least_start) {
       crew == request.upload.crew
         and (old self).receptions.row(request.upload) is not none
         and wanted_parity(old self, request) is some(heard)
@@ -199,12 +200,12 @@ pub fn State.answer(edit self, request: Request, now: Moment) -> Answer {
   // A start falls by more than one only as a block of the crew's own decodes from a single packet,
   // and never below what that packet held.
   claim every crew: CrewId {
-    if start_slices(self, crew) < start_slices(old self, crew) - 1 {
+    if start_slices(self, crew, least_start) < start_slices(old self, crew, least_start) - 1 {
       crew == request.upload.crew
         and attempt_count(old self, request.upload) == 0
         and wanted_parity(old self, request) is some(heard)
         and checksum.passes(decode_with(old self, request.upload, heard))
-        and start_slices(self, crew) >= heard.run.count
+        and start_slices(self, crew, least_start) >= heard.run.count
     }
   }
 
@@ -235,7 +236,7 @@ pub fn State.answer(edit self, request: Request, now: Moment) -> Answer {
   if key.block_count > survey.max_blocks { return :refused(:too_large) }
   if not @uploads.has(key) {
     place = @find_place(key.crew, now) else return :refused(:no_room)
-    if request.parity?.block != 0 { return :send(0, @wanted_slices(key)) }
+    if request.parity?.block != 0 { return :send(0, @wanted_slices(key, least_start)) }
     @vacate(place)
     @uploads.insert(key, Upload { last_heard: now })
   }
@@ -246,13 +247,13 @@ pub fn State.answer(edit self, request: Request, now: Moment) -> Answer {
     if @attempt(key, parity.slices) is some(decoded) {
       // Neither beginning the upload nor the attempt has changed what the claims start from.
       prove decoded.bytes == decode_with(old self, key, parity.slices)
-      @accept(key, decoded)
+      @accept(key, decoded, least_start)
     }
   }
 
   // allow(slow-guard): its `require` looks up one row in memory.
   if @next_block(key) == key.block_count { return @finish(key, now) }
-  :send(@next_block(key), @wanted_slices(key))
+  :send(@next_block(key), @wanted_slices(key, least_start))
 }
 
 // Returns none if the crew can't begin another upload. A free place comes before an abandoned one,
@@ -291,9 +292,11 @@ fn State.next_block(self, key: UploadKey) -> u16 {
   @uploads.get(key)?.next_block else panic("the upload has begun")
 }
 
-fn State.wanted_slices(self, key: UploadKey) -> Run {
-  start = @start_of(key.crew).slices
-  @receptions.get(key)?.more(start) else Run { first: 0, count: start }
+fn State.wanted_slices(self, key: UploadKey, least_start: StartCount) -> Run {
+  start = @start_of(key.crew)
+  failed = @receptions.get(key)
+    else return Run { first: 0, count: start.for_new_block(least_start) }
+  failed.more(start.for_failed_block(least_start))
 }
 
 fn State.start_of(self, crew: CrewId) -> Start { @starts.get(crew) else Start.new() }
@@ -318,7 +321,7 @@ fn State.attempt(edit self, key: UploadKey, heard: Slices) -> Block? {
   decoded
 }
 
-fn State.accept(edit self, key: UploadKey, take decoded: Block) {
+fn State.accept(edit self, key: UploadKey, take decoded: Block, least_start: StartCount) {
   claim accepted_bytes(self, key) == accepted_bytes(old self, key) + decoded.bytes[..379]
   claim identical(self, State {
     ..old self,
@@ -339,15 +342,17 @@ fn State.accept(edit self, key: UploadKey, take decoded: Block) {
 
   claim @starts.differs_only_at(old @starts, key.crew)
   claim if attempt_count(old self, key) == 1 {
-    before = start_slices(old self, key.crew)
-    min(before - 1, used_count(old self, key)) <= start_slices(self, key.crew) <= before
+    before = start_slices(old self, key.crew, least_start)
+    min(before - 1, used_count(old self, key))
+      <= start_slices(self, key.crew, least_start)
+      <= before
   } else {
-    start_slices(self, key.crew) >= start_slices(old self, key.crew)
+    start_slices(self, key.crew, least_start) >= start_slices(old self, key.crew, least_start)
   }
 
   reception = @receptions.get(key) else panic("a block is decoded from its reception")
   var start = @start_of(key.crew)
-  start.learn(reception.attempts, reception.slices_used())
+  start.learn(reception.attempts, reception.slices_used(), least_start)
   @starts.put(key.crew, start)
 
   number = @next_block(key)

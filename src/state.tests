@@ -10,11 +10,11 @@ fn file_of(blocks: Size, name: Str = "plot.csv") -> Survey {
 }
 
 fn State.offer(edit self, key: UploadKey, now: Moment = today) -> Answer {
-  @answer(Request { tag: 0, upload: key }, now)
+  @answer(Request { tag: 0, upload: key }, now, 9)
 }
 
 fn State.hear(edit self, sent: Transfer, number: u16, run: Run, now: Moment = today) -> Answer {
-  @answer(Request { tag: 0, upload: sent.key, parity: sent.parity(number, run) }, now)
+  @answer(Request { tag: 0, upload: sent.key, parity: sent.parity(number, run) }, now, 9)
 }
 
 // Sends what's asked for, undamaged, and returns the last answer.
@@ -69,7 +69,7 @@ test "a wrong block that passes its checksum is caught by the digest, and the fi
   var state = State {}
   sent = Transfer(7, file_of(2))
   wrong = Transfer(7, file_of(2, name: "plop.csv")).parity(0, code.every_slice)
-  expect state.answer(Request { tag: 0, upload: sent.key, parity: wrong }, today) is :send(1, _)
+  expect state.answer(Request { tag: 0, upload: sent.key, parity: wrong }, today, 9) is :send(1, _)
   expect state.upload(sent) == :refused(:damaged)
   expect state.waiting.size() == 0 and state.has_no_uploads()
 
@@ -108,7 +108,7 @@ fn some_key(crew: Int, number: Int) -> UploadKey {
 // Begins an upload with one slice, which is too little to decode.
 fn State.begin(edit self, key: UploadKey, now: Moment = today) -> Answer {
   slices = Slices { run: Run { first: 0, count: 1 }, bits: List.filled(48, u8(0)) }
-  @answer(Request { tag: 0, upload: key, parity: Parity { block: 0, slices } }, now)
+  @answer(Request { tag: 0, upload: key, parity: Parity { block: 0, slices } }, now, 9)
 }
 
 test "a crew with 100 unfinished uploads has to finish one, but other crews don't" {
@@ -197,7 +197,7 @@ fn State.upload_in_noise(
     clean = sent.parity(number, run) else panic("the file has that block")
     slices = Slices { run, bits: forest.garble(clean.slices.bits, noise, edit rng) }
     parity = Parity { block: number, slices }
-    answer = @answer(Request { tag: 0, upload: sent.key, parity }, today)
+    answer = @answer(Request { tag: 0, upload: sent.key, parity }, today, 9)
   }
 
   expect answer == :received and @waiting_file(sent.key) == file
@@ -232,7 +232,7 @@ test "after a fade, what's asked for follows the crew's start as it is now" {
   var state = State {}
   sent = Transfer(7, file_of(2))
   parity = as_heard(sent, 0, Run { first: 0, count: 12 }, :lost)
-  _ = state.answer(Request { tag: 0, upload: sent.key, parity }, today)
+  _ = state.answer(Request { tag: 0, upload: sent.key, parity }, today, 9)
   expect state.hear(sent, 0, Run { first: 12, count: 7 }) == :send(0, Run { first: 19, count: 5 })
 
   other = Transfer(7, file_of(2, name: "other.csv"))
@@ -302,7 +302,7 @@ test "whatever slices arrive, a start is learned from what each block took" (pac
     faded.push(packet.air.has_faded)
 
     parity = as_heard(sent, number, run, packet.air, seed)
-    answer = state.answer(Request { tag: 0, upload: sent.key, parity }, today)
+    answer = state.answer(Request { tag: 0, upload: sent.key, parity }, today, 9)
     if answer is :send(asked, _) and asked == number {
       reached = slices_in_turn(runs)
       var count = (reached / 8).clamp(1, 7)
@@ -312,7 +312,7 @@ test "whatever slices arrive, a start is learned from what each block took" (pac
 
       expect answer == :send(number, Run { first: reached % 24, count })
     } else {
-      start.learn(runs.size, slices_taken(runs, if runs.size == 1 { [false] } else { faded }))
+      start.learn(runs.size, slices_taken(runs, if runs.size == 1 { [false] } else { faded }), 9)
       number += 1
       runs.clear()
       faded.clear()

@@ -5,6 +5,7 @@ import server/rules
 import server/saved_state
 import /share/wire { Answer, Reply, Request }
 import ./courier
+import ./learning { StartCount }
 import ./state { State, bears_out, database, is_valid, keeps_outbox }
 
 // Beyond this many, datagrams wait in the socket's buffer, and radios repeat any that are dropped.
@@ -13,12 +14,12 @@ const max_requests_at_once = 256
 data Datagram { sender: net.Peer, bytes: List<u8> }
 
 // Returns when it's canceled, or if the socket fails.
-pub fn serve(socket: net.Socket) {
+pub fn serve(socket: net.Socket, least_start: StartCount) {
   tasks.workers<Datagram>(
     max_tasks: max_requests_at_once,
     limits: tasks.request_limits,
     () => next_datagram(socket),
-    datagram => handle_datagram(socket, datagram),
+    datagram => handle_datagram(socket, datagram, least_start),
   )
 }
 
@@ -31,14 +32,14 @@ fn next_datagram(socket: net.Socket) -> tasks.Next<Datagram> {
   }
 }
 
-fn handle_datagram(socket: net.Socket, datagram: Datagram) {
+fn handle_datagram(socket: net.Socket, datagram: Datagram, least_start: StartCount) {
   // Each request that can be read goes to the store, just as it was read.
-  claim if Request.decode(datagram.bytes) is some(heard) { save_request(heard) called }
+  claim if Request.decode(datagram.bytes) is some(heard) { save_request(heard, least_start) called }
   claim save_request.calls.size <= 1
 
   // The reply goes to the sender, and has the answer from a change that was saved.
   claim before Udp.reply(_, to, bytes) {
-    any save_request(asked) returned saved {
+    any save_request(asked, _) returned saved {
       to == datagram.sender
         and bytes == Reply { tag: asked.tag, digest: asked.upload.digest, answer: saved }.encode()
     }
@@ -47,7 +48,7 @@ fn handle_datagram(socket: net.Socket, datagram: Datagram) {
   request = Request.decode(datagram.bytes) else return
 
   // A change that fails gets no reply. The radio asks again, as it does when a packet is lost.
-  answer = save_request(request) catch e {
+  answer = save_request(request, least_start) catch e {
     return Log.line("couldn't save a packet from crew {request.upload.crew}: {e}")
   }
 
@@ -56,7 +57,7 @@ fn handle_datagram(socket: net.Socket, datagram: Datagram) {
   _ = Udp.reply(socket, datagram.sender, reply.encode())
 }
 
-fn save_request(request: Request) -> Answer {
+fn save_request(request: Request, least_start: StartCount) -> Answer {
   claim if succeeds {
     saved_state.Database<State>.change<Answer>(_, _) returned result
   }
@@ -64,10 +65,10 @@ fn save_request(request: Request) -> Answer {
   claim saved_state.Database.change.calls.size <= 1
 
   database.change(rules.no_caller(), (state, tx) => {
-    claim State.answer(_, request, tx.now) returned result
+    claim State.answer(_, request, tx.now, least_start) returned result
     claim if is_valid(old state) { bears_out(state, old state, request, result) }
     claim if is_valid(old state) { keeps_outbox(state, old state) }
 
-    state.answer(request, tx.now)
+    state.answer(request, tx.now, least_start)
   })
 }

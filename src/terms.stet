@@ -137,7 +137,16 @@ spec fn has_faded(state: State, key: UploadKey) -> Bool {
   state.receptions.row(key)?.has_faded else false
 }
 
-spec fn start_slices(state: State, crew: CrewId) -> Int { state.starts.row(crew)?.slices else 12 }
+// The crew's latest accepted block decoded on the first try.
+spec fn is_on_streak(state: State, crew: CrewId) -> Bool {
+  state.starts.row(crew) is some(start) and start.streak > 0
+}
+
+// The crew's start, as that least start leaves it.
+spec fn start_slices(state: State, crew: CrewId, least: StartCount) -> Int {
+  saved = state.starts.row(crew)?.slices else 12
+  if is_on_streak(state, crew) { saved } else { max(saved, least) }
+}
 
 spec fn is_wanted(state: State, key: UploadKey, number: u16) -> Bool {
   state.uploads.row(key) is some(upload) and upload.next_block == number

@@ -2,6 +2,16 @@
 # Runs the built server on real sockets, with the largest file and many noisy crews at once.
 set -e
 
+# A least start that isn't allowed stops the server before it listens.
+for slices in 8 25 wet 16.5 -16 ''; do
+  code=0
+  timeout 20 "$PROGRAM" --listen "127.0.0.1:$PORT" --out surveys --least-start "$slices" \
+    >refused.out 2>refused.log || code=$?
+  [ "$code" -eq 2 ]
+  grep -e --least-start refused.log
+  [ ! -s refused.out ]
+done
+
 "$PROGRAM" --listen "127.0.0.1:$PORT" --out surveys >server.log 2>&1 &
 server=$!
 trap 'kill $server 2>/dev/null || true' EXIT
