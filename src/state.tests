@@ -288,35 +288,65 @@ fn as_heard(sent: Transfer, number: u16, run: Run, air: Air, seed: Int = 1) -> P
   Parity { block: number, slices: Slices { run, form, bits } }
 }
 
-data Packet { run: Run, is_in_turn: Bool, air: Air }
+// A crew's start as its latest accepted block left it, and whether each block decoded at once.
+data Crew { saved: Int = 12, first_tries: List<Bool> = [] }
+
+fn Crew.start(self, least: Int, has_failed: Bool) -> Int {
+  is_doing_well = @first_tries.last() == true and not has_failed
+  if @saved < least and not is_doing_well { least } else { @saved }
+}
+
+fn Crew.learn(edit self, tries: Int, taken: Int, least: Int) {
+  var slices = @start(least, has_failed: tries > 1)
+  @first_tries.push(tries == 1)
+  if tries == 1 {
+    if @first_tries.last_items(4) == [true, true, true, true] and slices > least { slices -= 1 }
+    while slices > taken and slices > least { slices -= 1 }
+  } else if taken > slices {
+    slices = min(slices + (taken - slices + 1) / 2, 24)
+  }
+
+  @saved = slices
+}
+
+// Before a packet, the office may restart the server with another least start.
+data Packet { run: Run, is_in_turn: Bool, air: Air, new_least: StartCount? }
 type Packets = List<Packet> where it.size <= 16
 
 test "whatever slices arrive, a start is learned from what each block took" (packets: Packets) {
+  has_option = each(false, true)
   sent = Transfer(7, file_of(17))
-  var state = State {}, start = Start.new()
+  var state = State {}, crew = Crew {}, least: StartCount = 9
   var number: u16 = 0, runs = List<Run>(), faded = List<Bool>()
   for seed, packet in packets {
+    if has_option { least = packet.new_least else least }
+    if runs.is_empty() {
+      expect state.answer(Request { tag: 0, upload: sent.key }, today, least)
+        == :send(number, Run { first: 0, count: crew.start(least, has_failed: false) })
+    }
+
     first = if packet.is_in_turn { slices_in_turn(runs) % 24 } else { packet.run.first }
     run = Run { ..packet.run, first }
     runs.push(run)
     faded.push(packet.air.has_faded)
 
     parity = as_heard(sent, number, run, packet.air, seed)
-    answer = state.answer(Request { tag: 0, upload: sent.key, parity }, today, 9)
+    answer = state.answer(Request { tag: 0, upload: sent.key, parity }, today, least)
     if answer is :send(asked, _) and asked == number {
       reached = slices_in_turn(runs)
       var count = (reached / 8).clamp(1, 7)
       if faded.has(true) {
-        count = min(max(count, start.slices - slices_taken(runs, faded)), 7)
+        rest = crew.start(least, has_failed: true) - slices_taken(runs, faded)
+        count = min(max(count, rest), 7)
       }
 
       expect answer == :send(number, Run { first: reached % 24, count })
     } else {
-      start.learn(runs.size, slices_taken(runs, if runs.size == 1 { [false] } else { faded }), 9)
+      crew.learn(runs.size, slices_taken(runs, if runs.size == 1 { [false] } else { faded }), least)
       number += 1
       runs.clear()
       faded.clear()
-      expect answer == :send(number, Run { first: 0, count: start.slices })
+      expect answer == :send(number, Run { first: 0, count: crew.start(least, has_failed: false) })
     }
   }
 }
