@@ -209,6 +209,34 @@ pub fn State.answer(edit self, request: Request, now: Moment, least_start: Start
     }
   }
 
+  // What's saved of a crew changes only as a block of its own is accepted, and then says whether
+  // that was on the first try. So a least start leaves nothing behind until then.
+  claim every crew: CrewId {
+    if is_valid(old self) {
+      if crew == request.upload.crew and accepts_block(old self, request, result) {
+        is_on_streak(self, crew) == (attempt_count(old self, request.upload) == 0)
+      } else {
+        identical(@starts.row(crew), (old self).starts.row(crew))
+      }
+    }
+  }
+
+  // Whatever the least start was and now is, a crew isn't told to start with more while its blocks
+  // go on decoding on the first try.
+  claim every crew: CrewId {
+    every earlier: StartCount {
+      if is_on_streak(old self, crew) and is_on_streak(self, crew) {
+        start_slices(self, crew, least_start) <= start_slices(old self, crew, earlier)
+      }
+    }
+  }
+
+  // Learning never brings a start down below the least start, or further below it.
+  claim every crew: CrewId {
+    start_slices(self, crew, least_start)
+      >= min(start_slices(old self, crew, least_start), least_start)
+  }
+
   // While the server goes on asking for a block, it keeps the parity that it had, and adds the new.
   claim if result is :send(number, _) and is_wanted(old self, request.upload, number) {
     if request.parity is some(parity) and parity.block == number {
@@ -341,13 +369,14 @@ fn State.accept(edit self, key: UploadKey, take decoded: Block, least_start: Sta
     and @blocks.row((key, was.next_block))?.bytes == decoded.bytes
 
   claim @starts.differs_only_at(old @starts, key.crew)
+  claim is_on_streak(self, key.crew) == (attempt_count(old self, key) == 1)
+  spec before = start_slices(old self, key.crew, least_start)
   claim if attempt_count(old self, key) == 1 {
-    before = start_slices(old self, key.crew, least_start)
-    min(before - 1, used_count(old self, key))
-      <= start_slices(self, key.crew, least_start)
-      <= before
+    after = start_slices(self, key.crew, least_start)
+    min(before - 1, used_count(old self, key)) <= after <= before
+      and after >= min(before, least_start)
   } else {
-    start_slices(self, key.crew, least_start) >= start_slices(old self, key.crew, least_start)
+    start_slices(self, key.crew, least_start) >= before
   }
 
   reception = @receptions.get(key) else panic("a block is decoded from its reception")

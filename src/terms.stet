@@ -60,6 +60,13 @@ spec fn wanted_parity(state: State, request: Request) -> Slices? {
   if parity.block == accepted_count(state, request.upload) { parity.slices } else { none }
 }
 
+// The request's slices are for the wanted block, and with them it passes its checksum.
+spec fn accepts_block(before: State, request: Request, answer: Answer) -> Bool {
+  heard = wanted_parity(before, request) else return false
+  is_admitted(before, request.upload, answer)
+    and checksum.passes(decode_with(before, request.upload, heard))
+}
+
 // ## What a change does to an upload
 
 spec fn is_untouched(after: State, before: State, key: UploadKey) -> Bool {
