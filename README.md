@@ -36,6 +36,28 @@ This is what that file of 130 blocks cost, in one run of each kind. Each cell ha
 
 A packet whose header is beyond repair is dropped with its parity. That happens to a fifth of plain ones at 12%, and to most beyond that. A packet that arrives twice votes twice, so at 5% a plain block whose first packet is repeated takes 20 slices in place of 18.
 
+## Wet weather
+The server learns that the forest has got worse only when blocks fail. When a wet week is coming, restart it with a *least start*, which is a whole number of slices from 9 to 24. It's 9 by default.
+
+    tmp/main --listen 127.0.0.1:7700 --out tmp/surveys --data tmp/data --least-start 18
+
+- A new crew starts with 12 slices or the least start, whichever is more. No start comes down below the least start.
+- A known crew whose start is lower goes up to the least start in one step. **The exception is a crew whose latest accepted block decoded on the first try,** since such a crew is never told to start with more. It keeps its start until a block fails, and goes up when that block is accepted.
+- The option isn't remembered, so give it at every start for as long as it's wanted. Changing it loses no unfinished upload, and no parity.
+- When it's lowered or dropped, starts come down from where they are: by one slice a block, from the fourth first-try block in a row. A crew that had no block accepted in the meantime has the start that it had before.
+
+**In clean air, every slice beyond 9 is wasted,** so drop the option when the weather clears. These are for new crews and plain packets. The packets include the one that asks what to send, so 4 is the fewest, and are the average of 30 runs.
+
+| `--least-start` | Slices a block for the example file, in clean air | Packets for a file of three blocks, with 5% of bits flipped |
+|-:|-:|-:|
+| 9 | 9.1 | 11.1 |
+| 12 | 12 | 11.1 |
+| 16 | 16 | 5.9 |
+| 18 | 18 | 5.2 |
+| 24 | 24 | 4.0 |
+
+A crew that comes from clean air with a start of 9 gains less, because of the exception. Under 18, its first such file takes 12.3 packets in place of 15.7, and its second 4.6 in place of 5.8.
+
 ## The protocol
 Numbers are big-endian, and bits go highest first.
 
@@ -67,14 +89,14 @@ A bit votes with its weight, and decoding finds the header or the block whose ag
 
 **A fade.** A packet has *faded* if the weights of its parity, leaving out its header, average less than 1. It still votes, counts as an attempt, takes or keeps its upload's place, and decides which slice comes next. But it says little about the block or the forest:
 - It's left out of what the block *took*, which the crew's start is learned from, unless the block decodes from its first packet.
-- Each further request for that block is for the usual number of slices, or for the crew's current start less what the block has taken so far if that's more. It's still 7 at most.
+- Each further request for that block is for the usual number of slices, or for the crew's current start less what the block has taken so far if that's more. It's still 7 at most. For this, every crew's start counts as the least start if it's lower.
 
 ## How sure it is
-**Proved,** for each of the rules in NOTES.md:
+**Proved,** for the rules in NOTES.md, under any least start:
 1. **Checksums.** An upload moves on exactly when the decoded bytes pass their checksum, whatever the weights. Those bytes are the block that's saved, and it stays as it is until the upload ends.
 2. **Parity.** Each attempt at a block decodes the sum of every packet that was saved for it since it became the wanted one. Each bit adds exactly its weight, so one of weight 0 adds nothing. Nothing but parity for that block begins or changes an upload, with one exception: it may be forgotten if it has had none for 30 days, and a new upload finds the server or its own crew full.
-3. **Starts.** A block that hasn't been tried is asked for with its crew's start. That rises only when a block of the crew's own is accepted after a failed attempt. It falls by more than one only when a block decodes from a single packet, and then not below the number of slices in that packet, whichever they were.
-4. **A little more.** After a failed attempt, the server asks for one slice, or for at most an eighth of what it has received. Only if the block has had a faded packet may it ask for more, and then for no more than the crew's start less what the block has taken. A faded packet adds nothing to that count while the block fails. A request is always less than the size of the block. If the radio sent the slices that it was asked for, these are the ones that follow.
+3. **Starts.** A block that hasn't been tried is asked for with its crew's start, which is the least start or more unless the crew's latest accepted block decoded on the first try. Such a crew's start is the same under every least start. While the server runs, a start rises only when a block of the crew's own is accepted after a failed attempt. It falls by more than one only when a block decodes from a single packet, and then not below the number of slices in that packet, whichever they were. Learning never brings it down below the least start (rule 8), and nothing that's saved of a crew's start changes until a block of its own is accepted.
+4. **A little more.** After a failed attempt, the server asks for one slice, or for at most an eighth of what it has received. Only if the block has had a faded packet may it ask for more, and then for no more than the crew's start, or the least start if that's more, less what the block has taken. A faded packet adds nothing to that count while the block fails. A request is always less than the size of the block. If the radio sent the slices that it was asked for, these are the ones that follow.
 5. **The right file.** A file goes in the outbox exactly when its accepted blocks, in order, are that file as the protocol packs it, and have the digest that the radio gave. Before its last block, an upload is refused only if it has too many blocks, or if it's new and the server or its crew is full.
 6. **No lost file.** A radio is told that its file has arrived only after a file with that digest was saved in the outbox. It stays there unchanged until each piece of its contents has been written in turn, and a durable save has succeeded. Taking it out removes its blocks and changes nothing else that's saved, and the server never removes a delivered file.
 
@@ -91,6 +113,7 @@ A bit votes with its weight, and decoding finds the header or the block whose ag
 - The decoder finds the message that best fits what was heard, and a bit of weight 0 doesn't sway it.
 - Packets of both kinds, checksums and digests are as described above, and packets read back as they were written. The names that are allowed are those in NOTES.md.
 - A crew's start comes down from the fourth first-try block in a row, and settles near what its forest needs. What a block took, and the exact number of slices to ask for, are as NOTES.md says.
+- `--least-start` is read as described, and any other value stops the server before it listens. A restart that changes it loses no upload or parity (rule 9), and without it the starts are what they always were.
 - Requests get replies, and mixed uploads agree with a plain model. Parity and starts outlast a power failure.
 - A file in the outbox does get delivered, whole and despite crashes and disk faults, to its crew's folder and under a name that no other version has. One that can't be is tried once a minute.
 - An earlier version's data opens, and its waiting file is moved and delivered, despite crashes and disk faults. The bits that it saved weigh 4.
