@@ -92,18 +92,24 @@ A bit votes with its weight, and decoding finds the header or the block whose ag
 - Each further request for that block is for the usual number of slices, or for the crew's current start less what the block has taken so far if that's more. It's still 7 at most. For this, every crew's start counts as the least start if it's lower.
 
 ## How sure it is
-**Proved,** for the rules in NOTES.md, under any least start:
-1. **Checksums.** An upload moves on exactly when the decoded bytes pass their checksum, whatever the weights. Those bytes are the block that's saved, and it stays as it is until the upload ends.
-2. **Parity.** Each attempt at a block decodes the sum of every packet that was saved for it since it became the wanted one. Each bit adds exactly its weight, so one of weight 0 adds nothing. Nothing but parity for that block begins or changes an upload, with one exception: it may be forgotten if it has had none for 30 days, and a new upload finds the server or its own crew full.
-3. **Starts.** A block that hasn't been tried is asked for with its crew's start, which is the least start or more unless the crew's latest accepted block decoded on the first try. Such a crew's start is the same under every least start. While the server runs, a start rises only when a block of the crew's own is accepted after a failed attempt. It falls by more than one only when a block decodes from a single packet, and then not below the number of slices in that packet, whichever they were. Learning never brings it down below the least start (rule 8), and nothing that's saved of a crew's start changes until a block of its own is accepted.
-4. **A little more.** After a failed attempt, the server asks for one slice, or for at most an eighth of what it has received. Only if the block has had a faded packet may it ask for more, and then for no more than the crew's start, or the least start if that's more, less what the block has taken. A faded packet adds nothing to that count while the block fails. A request is always less than the size of the block. If the radio sent the slices that it was asked for, these are the ones that follow.
-5. **The right file.** A file goes in the outbox exactly when its accepted blocks, in order, are that file as the protocol packs it, and have the digest that the radio gave. Before its last block, an upload is refused only if it has too many blocks, or if it's new and the server or its crew is full.
-6. **No lost file.** A radio is told that its file has arrived only after a file with that digest was saved in the outbox. It stays there unchanged until each piece of its contents has been written in turn, and a durable save has succeeded. Taking it out removes its blocks and changes nothing else that's saved, and the server never removes a delivered file.
+**Proved,** under any least start. These are rules 1 to 6 of NOTES.md, with rule 8 under "Starts". The *outbox* is where a finished file waits in the data folder until it's delivered.
+1. **Checksums.** A block is accepted exactly when its decoded bytes pass their checksum, whatever the weights. Those bytes are what's saved, and they stay as they are until the upload ends.
+2. **Parity.** Each attempt at a block uses every packet that was saved for it since it became the wanted one. Each bit adds exactly its weight, so one of weight 0 adds nothing. Only parity for the wanted block begins or changes an upload, with one exception. An upload that has had none for 30 days may be forgotten, if a new one finds no place.
+3. **Starts.** A block that hasn't been tried is asked for with its crew's start.
+   - Once a crew's block decodes on the first try, its start doesn't rise until one of its blocks is accepted after a failure, even if the least start changes. Every other crew's start is the least start or more.
+   - That holds only from when the block is accepted. So a crew that was asked for 12 slices just before a restart under 18 is next asked for 18, even if its 12 decode at once.
+   - While the server runs, a start rises only when one of the crew's blocks is accepted after a failure. It falls by more than one only when a block decodes from a single packet, and then not below the number of slices in that packet.
+   - Learning never brings a start down below the least start, and a crew's saved start changes only when one of its blocks is accepted.
+4. **A little more.** After a failed attempt, the server asks for 7 slices at most, which is less than the size of the block. That they're the slices that come next is only tested.
+   - It asks for one slice, or for up to an eighth of what it has received for that block.
+   - After a fade, it may instead ask for enough to bring what the block has taken up to the crew's start, or to the least start if that's more. A faded packet that fails adds nothing to what the block has taken.
+5. **The right file.** A file goes in the outbox exactly when its accepted blocks, in order, are that file as the protocol packs it, and have the digest that the radio gave. Before its last block, an upload is refused only if it has too many blocks, or if it's new and finds no place.
+6. **No lost file.** A radio is told that its file has arrived only after a file with that digest was saved in the outbox. It stays there unchanged until all of its contents have been written out in order, and safely saved. Taking it out changes nothing else that's saved, and the server never removes a delivered file.
 
 **Where the proofs stop:**
 - They're about calls that return. A request that panicked would save nothing, and get no reply.
 - They assume that Stet's store and file calls work as documented (its tables on disk are still experimental), and that the data was written by this server, starting from none.
-- A claim can't see a piece being handed to the file that's being saved, so that one call is only tested.
+- A file is delivered a piece at a time. The last step, which hands each piece to the file on disk, is only tested.
 - Time is the server's clock, so setting that forward can make an upload look abandoned.
 - That the accepted blocks are the ones that the radio sent rests on the CRC-32 and the 64-bit digest. Those catch noise, but not forgery.
 
@@ -112,7 +118,7 @@ A bit votes with its weight, and decoding finds the header or the block whose ag
 **Only tested:**
 - The decoder finds the message that best fits what was heard, and a bit of weight 0 doesn't sway it.
 - Packets of both kinds, checksums and digests are as described above, and packets read back as they were written. The names that are allowed are those in NOTES.md.
-- A crew's start comes down from the fourth first-try block in a row, and settles near what its forest needs. What a block took, and the exact number of slices to ask for, are as NOTES.md says.
+- A crew's start comes down from the fourth first-try block in a row, and settles near what its forest needs. What a block took, and exactly which slices to ask for, are as NOTES.md says.
 - `--least-start` is read as described, and any other value stops the server before it listens. A restart that changes it loses no upload or parity (rule 9), and without it the starts are what they always were.
 - Requests get replies, and mixed uploads agree with a plain model. Parity and starts outlast a power failure.
 - A file in the outbox does get delivered, whole and despite crashes and disk faults, to its crew's folder and under a name that no other version has. One that can't be is tried once a minute.
