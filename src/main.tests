@@ -163,15 +163,17 @@ test "packets for one block that arrive at once are all used" {
 }
 
 // Sends what's asked for, undamaged. Returns the last answer, or none if a reply didn't come.
-fn send_file(crew: CrewId, file: Survey) -> Answer? {
-  sent = Transfer(crew, file)
-  var answer = ask(Request { tag: crew, upload: sent.key })
+fn send_transfer(sent: Transfer) -> Answer? {
+  tag = sent.key.crew
+  var answer = ask(Request { tag, upload: sent.key })
   while answer is some(:send(number, run)) {
-    answer = ask(Request { tag: crew, upload: sent.key, parity: sent.parity(number, run) })
+    answer = ask(Request { tag, upload: sent.key, parity: sent.parity(number, run) })
   }
 
   answer
 }
+
+fn send_file(crew: CrewId, file: Survey) -> Answer? { send_transfer(Transfer(crew, file)) }
 
 fn csv_path(crew: CrewId, file: Survey) -> Text {
   "surveys/crew-{crew}/{file.name.trim_suffix(".csv")}.{survey.digest(file.pack()).hex(16)}.csv"
@@ -651,6 +653,83 @@ test "whatever fails in the first start on an earlier version's data, its file i
 
     start([])
     expect is_delivered(7, old_file)
+  })
+}
+
+// The first version acknowledged a file whatever followed its contents.
+data PaddedFile { file: Survey, padding: List<u8> }
+
+fn PaddedFile.transfer(self) -> Transfer {
+  end = survey.contents_offset(@file.name) + @file.contents.size
+  Transfer.of_packed(7, concat([@file.pack()[..end], @padding]))
+}
+
+fn PaddedFile.path(self) -> Text {
+  "surveys/crew-7/{@file.name.trim_suffix(".csv")}.{@transfer().key.digest.hex(16)}.csv"
+}
+
+fn PaddedFile.is_delivered(self) -> Bool {
+  path = @path()
+  becomes_true(1s, () => read_file_bytes(path) == @file.contents)
+}
+
+fn padded(name: survey.Name, contents: Str, byte: u8, count: Size) -> PaddedFile {
+  file = Survey { name, contents: copy contents.bytes }
+  PaddedFile { file, padding: List.filled(count, byte) }
+}
+
+const odd_csv = padded("odd.csv", "x".repeat(367), 0, 379)
+const two_csv = padded("two.csv", "abc", 0, 364 + 2 * 379)
+const ff_csv = padded("ff.csv", "abc", 0xff, 365)
+const padded_files = [odd_csv, two_csv, ff_csv]
+
+expect odd_csv.path() == "surveys/crew-7/odd.ebebb8fc281122df.csv"
+expect two_csv.path() == "surveys/crew-7/two.68e5ab9878c064bb.csv"
+expect ff_csv.path() == "surveys/crew-7/ff.e520bf7c36bedb33.csv"
+
+// The first version (950ea1d) wrote this folder, with all of `padded_files` waiting.
+const padded_data = embed "../test/padded-data/"
+
+// This is the same folder after two starts of a later version (4480181), which delivered `ff_csv`.
+const reopened_data = embed "../test/reopened-data/"
+
+// The office collects the padded files, and neither a restart nor a radio brings one back.
+fn expect_none_comes_back() {
+  wait(1s)
+  kill()
+  for each_file in padded_files {
+    main_host().edit_disk(disk => { _ = disk.files.swap_remove(each_file.path()) })
+  }
+
+  start([])
+  for each_file in padded_files {
+    expect send_transfer(each_file.transfer()) == :received and not each_file.is_delivered()
+  }
+}
+
+test "the first version's waiting files are delivered once, however they were padded" {
+  with_data(padded_data, () => {
+    start([])
+    for each_file in padded_files { expect each_file.is_delivered() }
+
+    expect_none_comes_back()
+  })
+}
+
+test "padded files that a later version left behind are delivered once" {
+  with_data(reopened_data, () => {
+    start([])
+    expect odd_csv.is_delivered() and two_csv.is_delivered() and not ff_csv.is_delivered()
+    expect_none_comes_back()
+  })
+}
+
+test "a new upload that's padded wrongly is refused" {
+  with_server(() => {
+    for each_file in padded_files {
+      expect send_transfer(each_file.transfer()) == :refused(:bad_file)
+      expect not each_file.is_delivered()
+    }
   })
 }
 

@@ -1,0 +1,2 @@
+
+3052778849 7054 14 4 6002
