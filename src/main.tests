@@ -2,6 +2,7 @@
 import json
 import random
 import tasks
+import server/rules
 import server/scenarios {
   checkpoint, becomes_true, kill, main_host, read_file_bytes, set_disk_fault, wait, power_loss,
   start, send_sigterm, udp_connect_to, write_bytes, write_file,
@@ -15,7 +16,7 @@ import /share/transfer { Transfer }
 import /share/viterbi
 import /share/votes { Votes }
 import /share/weights { Weight }
-import /share/wire { CrewId, Answer, Parity, Reply, Request }
+import /share/wire { CrewId, Answer, Parity, Reply, Request, UploadKey }
 
 with scenarios
 
@@ -722,6 +723,71 @@ test "padded files that a later version left behind are delivered once" {
     expect odd_csv.is_delivered() and two_csv.is_delivered() and not ff_csv.is_delivered()
     expect_none_comes_back()
   })
+}
+
+// The tables in which the first version kept the files that it had acknowledged.
+type FirstState {
+  outbox: store.Table<UploadKey, Survey> = store.Table(),
+  receipts: store.Table<UploadKey, FirstReceipt> = store.Table(),
+}
+
+data FirstReceipt { received_at: Moment }
+
+FirstState is store.Tables
+
+FirstState is saved_state.Stored {
+  fn rules(_before: FirstState, _after: FirstState, edit _tx: saved_state.Tx) {}
+}
+
+const first_database = saved_state.Database<FirstState>.new()
+
+fn acknowledge_as_first_version(files: [PaddedFile]) -> u8 {
+  with saved_state.Store = saved_state_disk.open_in(first_database, "data") {
+    first_database.upkeep().run(() => {
+      for each_file in files {
+        key = each_file.transfer().key
+        first_database.change(rules.no_caller(), (state, tx) => {
+          state.outbox.put(key, each_file.file)
+          state.receipts.put(key, FirstReceipt { received_at: tx.now })
+        })
+      }
+    })
+  }
+
+  0
+}
+
+// Old files are moved 64 blocks at a time, so these go past that.
+type FewBlocks = Int where 0 <= it <= 130
+type SpareBytes = Int where 0 <= it < 379
+data Shape { full_blocks: FewBlocks, spare_bytes: SpareBytes, extra_blocks: FewBlocks, filler: u8 }
+type Shapes = List<Shape> where it.size <= 3
+
+fn Shape.file(self, number: Int) -> PaddedFile {
+  name = numbered_file(number).name
+  size = max(379 * (@full_blocks + 1) - survey.contents_offset(name) - @spare_bytes, 0)
+  to_block_end = (-survey.contents_offset(name) - size).floor_mod(379)
+  PaddedFile {
+    file: Survey { name, contents: random.new(number).bytes(size) },
+    padding: List.filled(to_block_end + 379 * @extra_blocks, @filler),
+  }
+}
+
+test "any file that the first version could acknowledge is delivered as sent" (shapes: Shapes) {
+  files = List.filled_by(shapes.size, number => shapes[number].file(number))
+  scenarios.run(
+    main,
+    autostart: false,
+    settings: arguments,
+    other_programs: _ => acknowledge_as_first_version(files),
+    () => {
+      expect main_host().run_command("", program: "first-version").exit_code == 0
+      start([])
+      for each_file in files {
+        expect each_file.is_delivered() and send_transfer(each_file.transfer()) == :received
+      }
+    },
+  )
 }
 
 test "a new upload that's padded wrongly is refused" {
