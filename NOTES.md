@@ -9,7 +9,7 @@
 3. A crew whose recent blocks all decoded on the first try is never told to start with more.
 4. When a block fails, the crew is asked for only a little more parity, and not for the whole block again.
 5. A delivered file is exactly the file that the crew sent.
-6. Once a crew is told that its file has arrived, that file is never lost, and is delivered exactly as sent.
+6. Once any version of the server has told a crew that its file has arrived, that file is never lost, and is delivered exactly as sent.
 7. The size of the files waiting for delivery never stops an upload while the data folder has room.
 8. Learning never brings a start down below the least start.
 9. Changing the least start loses no unfinished upload, and none of its parity.
@@ -27,7 +27,7 @@
 - A refusal isn't remembered. A radio that misses one and asks again is told to send the file from its start.
 - A packet is dropped with its parity, and gets no reply, if its header is beyond repair or its size is wrong. Nor does it get one if it can't be saved.
 - The server never gives up on a block. The sample radio stops after 60 requests in a row that get it no further. Parity that it lost in a fade gets it no further, unless the block is accepted.
-- A file is refused as packed wrongly if anything follows its contents but zeros to the end of that block.
+- A file is refused as packed wrongly if anything follows its contents but zeros to the end of that block. One that the first version acknowledged is delivered however it was padded, under the digest of all that was sent.
 - The least start is `--least-start`, from 9 to 24, and 9 by default. Any other value stops the server before it listens. It isn't saved.
 - A new crew starts with 12 slices or the least start, whichever is more. A known crew whose start is lower goes up to the least start at once, unless its latest accepted block decoded on the first try. That crew's start stays where it is until one of its blocks is accepted after a failure.
 - A start is saved only when a block is accepted, and is learned from the start as the option has left it, even if the radio was asked for that block under another least start.

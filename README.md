@@ -122,7 +122,7 @@ A bit votes with its weight, and decoding finds the header or the block whose ag
 - `--least-start` is read as described, and any other value stops the server before it listens. A restart that changes it loses no upload or parity (rule 9), and without it the starts are what they always were.
 - Requests get replies, and mixed uploads agree with a plain model. Parity and starts outlast a power failure.
 - A file in the outbox does get delivered, whole and despite crashes and disk faults, to its crew's folder and under a name that no other version has. One that can't be is tried once a minute.
-- An earlier version's data opens, and its waiting file is moved and delivered, despite crashes and disk faults. The bits that it saved weigh 4.
+- An earlier version's data opens, and its waiting files are moved and delivered, however they were padded, and despite crashes and disk faults. The bits that it saved weigh 4.
 - The sample radio's noise, weights and fades are as described above. Graded, the example file costs at most 16 slices a block at 5%, 24 at 10%, and 15 at 1% with `--fades 0.1`.
 - Whether a finished upload that's refused gets kind 3 or 4.
 - The limits in NOTES.md are enforced, and the right upload gives up its place.

@@ -31,8 +31,8 @@ spec fn accepted_count(state: State, key: UploadKey) -> u16 {
   state.uploads.row(key)?.next_block else 0
 }
 
-spec fn kept_count(state: State, key: UploadKey) -> u16 {
-  if state.waiting.row(key) is none { accepted_count(state, key) } else { key.block_count }
+spec fn kept_count(state: State, key: UploadKey) -> Int {
+  state.waiting.row(key)?.block_count() else accepted_count(state, key)
 }
 
 // ## What a request finds
@@ -218,7 +218,7 @@ pub spec fn is_waiting(state: State, key: UploadKey, file: Survey) -> Bool {
   state.waiting.row(key) is some(label)
     and label.name == file.name
     and label.size == file.contents.size
-    and payloads(state, key, key.block_count) == survey.packing(file)
+    and payloads(state, key, u16(label.block_count())) == survey.packing(file)
 }
 
 // `answer` is the right end for an upload whose blocks held the bytes `sent`.
