@@ -1,6 +1,10 @@
 // These tests run the real radio against the real server, on a simulated network.
+import net
 import tasks
-import server/scenarios { CommandResult, becomes_true, kill, read_file_bytes, host, start, wait }
+import server/scenarios {
+  CommandResult, becomes_true, checkpoint, kill, read_file_bytes, host, start, wait,
+}
+import /share/wire { Request }
 import /src/main as server
 
 with scenarios
@@ -11,7 +15,7 @@ fn with_server(scene: fn()) {
   scenarios.run(
     server.main,
     settings: ["--listen", "0.0.0.0:8090", "--out", "surveys"],
-    other_programs: _ => main(),
+    other_programs: name => if name == "relay" { run_relay() } else { main() },
     scene,
   )
 }
@@ -23,10 +27,12 @@ fn upload(crew: Int, noise: F64, options: Str = "") -> CommandResult {
   truck.run_command("{arguments} {options}".trim(), program: "radio")
 }
 
-fn is_delivered(crew: Int) -> Bool {
-  digest = survey.digest(Survey { name: "plot.csv", contents: copy trees.bytes }.pack())
-  path = "surveys/crew-{crew}/plot.{digest.hex(16)}.csv"
-  becomes_true(1s, () => read_file_bytes(path) == trees.bytes)
+const plot = Survey { name: "plot.csv", contents: copy trees.bytes }
+
+fn is_delivered(crew: Int, file: Survey = plot) -> Bool {
+  digest = survey.digest(file.pack())
+  path = "surveys/crew-{crew}/{file.name.trim_suffix(".csv")}.{digest.hex(16)}.csv"
+  becomes_true(1s, () => read_file_bytes(path) == file.contents)
 }
 
 test "a file crosses a clear link, and isn't sent a second time" {
@@ -95,5 +101,84 @@ test "a radio gives up when all of its parity is lost, though the server keeps a
 test "a chance of fades that isn't from 0 to 1 is refused" {
   with_server(() => {
     expect upload(7, 0.0, each("--fades=-0.1", "--fades 1.1")).exit_code == 2
+  })
+}
+
+// ## Radios that hear each other's replies
+
+// relay RADIOS
+//
+// Passes requests on to the server, and every reply to every radio. It waits until that many radios
+// have begun, and takes the lowest crew first. It prints each request's tag.
+fn run_relay() -> u8 {
+  radio_count = Env.args()[0].to_int() else panic("the relay is given a number")
+  air = net.listen_udp("0.0.0.0", 8091)
+  :ok(wire_to_server) = Udp.connect("server", 8090) else panic("the server can't be reached")
+  var radios = List<net.Peer>(), held = List<Request>()
+  loop {
+    var heard = List<u8>()
+    :ok(_, radio) = Udp.receive(air, edit heard, wire.max_request_size) else return 0
+    radios.push_unique(radio)
+    held.push(Request.decode(heard) else panic("the air is clear"))
+    if radios.size < radio_count { continue }
+
+    for request in held.sorted_by(request => request.upload.crew) {
+      Console.print(request.tag.hex(4))
+      _ = Udp.write(wire_to_server, request.encode())
+      var reply = List<u8>()
+      _ = Udp.receive(wire_to_server, edit reply, wire.max_request_size)
+      for listener in radios { _ = Udp.reply(air, listener, reply) }
+    }
+
+    held.clear()
+  }
+}
+
+data Relayed { results: List<CommandResult>, tags: List<Text> }
+
+// The crews all send that file at once, through one relay.
+fn upload_together(crews: [CrewId], file: Survey) -> Relayed {
+  since = checkpoint()
+  relay = host("relay").start_command("{crews.size}", program: "relay")
+  wait(1s)
+  results = tasks.map(crews, crew => {
+    truck = host("truck-{crew}")
+    truck.write_file(file.name, file.contents)
+    truck.run_command("--to relay:8091 --crew {crew} {file.name}", program: "radio")
+  })
+
+  relay.signal(:term)
+  _ = relay.wait_for_exit(1s)
+  Relayed { results, tags: since.output(on: host("relay")).lines().map(line => "{line}") }
+}
+
+const no_trees = Survey { name: "report.csv", contents: copy "no trees\n".bytes }
+
+test "a radio isn't misled by the reply to another crew that has sent the same file" {
+  with_server(() => {
+    expect upload_together([31], no_trees).results[0].exit_code == 0
+
+    expect upload_together([31, 32], no_trees).results.map(result => result.stdout) == [
+      "report.csv was received: the server already had it\n",
+      "report.csv was received: 1 block in 2 packets and 12 slices, starting with 12 at first and 12 by the end\n",
+    ]
+    expect becomes_true(1s, () => {
+      read_file_bytes("surveys/crew-32/report.1a161e30246953e5.csv") == no_trees.contents
+    })
+  })
+}
+
+test "a radio's first tag is its crew's number modulo 256, and then 0" {
+  (crew, tag) = each((31, "1f00"), (287, "1f00"), (32, "2000"))
+  with_server(() => { expect upload_together([u16(crew)], no_trees).tags[0] == tag })
+}
+
+test "a tag's count begins again after 255, and leaves the crew's byte alone" {
+  file = Survey { name: "long.csv", contents: List.filled(300 * 379 - 13, u8(1)) }
+  with_server(() => {
+    relayed = upload_together([255], file)
+    expect relayed.tags.size == 301
+    expect [0, 1, 255, 256].map(at => relayed.tags[at]) == ["ff00", "ff01", "ffff", "ff00"]
+    expect relayed.results[0].exit_code == 0 and is_delivered(255, file)
   })
 }
