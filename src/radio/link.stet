@@ -23,6 +23,19 @@ pub data Link {
 pub type Report { packets: Int = 0, slices: Int = 0, starts: List<Int> = [], block: u16? = none }
 
 pub fn Link.upload(edit self, sent: Transfer) -> Report {
+  // Every tag that it sends, and so every reply that it acts on, is marked as its own crew's.
+  claim before Link.exchange(_, asked, _) { asked.tag / 256 == sent.key.crew % 256 }
+  claim never uses Udp except [Link.exchange]
+
+  // It reports success only after a reply with that mark has said that the file has arrived.
+  claim if succeeds {
+    any Reply.decode(_) returned some(reply) {
+      reply.tag / 256 == sent.key.crew % 256
+        and reply.digest == sent.key.digest
+        and reply.answer is :received
+    }
+  }
+
   var request = Request { tag: 0, upload: sent.key }, report = Report {}
   var latest: Answer? = none, stalls = 0, was_parity_lost = false
   while stalls < max_stalls {
@@ -53,6 +66,12 @@ pub fn Link.upload(edit self, sent: Transfer) -> Report {
 
 // Returns none if no reply to this request could be read in time.
 pub fn Link.exchange(edit self, request: Request, loses_parity: Bool = false) -> Answer? {
+  claim if result is some(answer) {
+    any Reply.decode(_) returned some(reply) {
+      reply.tag == request.tag and reply.digest == request.upload.digest and reply.answer == answer
+    }
+  }
+
   datagram = @as_heard(request, loses_parity)
   _ = Udp.write(@socket, datagram)
   tasks.limit_waits(@wait, () => {
