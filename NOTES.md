@@ -13,6 +13,7 @@
 7. The size of the files waiting for delivery never stops an upload while the data folder has room.
 8. Learning never brings a start down below the least start.
 9. Changing the least start loses no unfinished upload, and none of its parity.
+10. The sample radio never acts on a reply to another crew's sample radio, unless their numbers differ by a multiple of 256.
 
 ## Other rules
 - Crews don't sign in. The port stays on the gateways' network.

@@ -81,6 +81,8 @@ Numbers are big-endian, and bits go highest first.
 
 A radio begins with a header whose last three fields are 0, which asks what to send, and then does what each reply says. If no reply with its tag comes, it asks again in the same way. That also resumes an upload after any break.
 
+**Tags.** A reply doesn't name its crew, so a radio that can hear other crews' replies tells its own by the tag. Make the tag's first byte the crew's number modulo 256. The second counts the radio's requests from 0, and 0 follows 255. The sample radio does this, and the server accepts any tag. **Crews whose numbers differ by a multiple of 256 mustn't hear each other's replies,** or one may be told that its file has arrived when only the other's identical file has.
+
 **A graded packet** is a request in which the gateway has replaced every bit, header included, by four: the bit as heard, and then its *weight*, from 0 to 7. The byte F2 is a 1 of weight 7 and then a 0 of weight 2. Gateways give the natural logarithm of the odds that the bit is right, rounded, and 7 at most. Radios send the same as ever, the version stays 1, and replies are never graded.
 
 A graded packet has 288 bytes, and 192 more for each slice. No *plain* packet has such a size, so the size alone tells them apart. A packet whose size doesn't fit its header is dropped.
@@ -106,6 +108,8 @@ A bit votes with its weight, and decoding finds the header or the block whose ag
 5. **The right file.** A file goes in the outbox exactly when its accepted blocks, in order, are that file as the protocol packs it, and have the digest that the radio gave. Before its last block, an upload is refused only if it has too many blocks, or if it's new and finds no place.
 6. **No lost file.** A radio is told that its file has arrived only after a file with that digest was saved in the outbox. It stays there unchanged until all of its contents have been written out in order, and safely saved. Taking it out changes nothing else that's saved, and the server never removes a delivered file.
 
+It's also proved that every tag that the sample radio sends begins with its crew's byte, and that it takes an answer only from a reply with that tag. So it never acts on a reply to a sample radio whose crew has another byte (rule 10).
+
 **Where the proofs stop:**
 - They're about calls that return. A request that panicked would save nothing, and get no reply.
 - They assume that Stet's store and file calls work as documented (its tables on disk are still experimental), and that the data was written by this server, starting from none.
@@ -123,6 +127,7 @@ A bit votes with its weight, and decoding finds the header or the block whose ag
 - Requests get replies, and mixed uploads agree with a plain model. Parity and starts outlast a power failure.
 - A file in the outbox does get delivered, whole and despite crashes and disk faults, to its crew's folder and under a name that no other version has. One that can't be is tried once a minute.
 - An earlier version's data opens, and its waiting files are moved and delivered, however they were padded, and despite crashes and disk faults. The bits that it saved weigh 4.
+- The second byte of the sample radio's tag counts its requests, and two radios that hear each other's replies both get their files through.
 - The sample radio's noise, weights and fades are as described above. Graded, the example file costs at most 16 slices a block at 5%, 24 at 10%, and 15 at 1% with `--fades 0.1`.
 - Whether a finished upload that's refused gets kind 3 or 4.
 - The limits in NOTES.md are enforced, and the right upload gives up its place.

@@ -6,7 +6,7 @@ import tasks
 import /share/forest { Chance, Noise }
 import /share/transfer { Transfer }
 import /share/weights { Form }
-import /share/wire { Answer, Reply, Request }
+import /share/wire { Answer, CrewId, Reply, Request }
 
 // The radio gives up after this many requests in a row that get it no further.
 const max_stalls = 60
@@ -36,9 +36,11 @@ pub fn Link.upload(edit self, sent: Transfer) -> Report {
     }
   }
 
-  var request = Request { tag: 0, upload: sent.key }, report = Report {}
+  var request = Request { tag: tag_for(sent.key.crew, 0), upload: sent.key }, report = Report {}
   var latest: Answer? = none, stalls = 0, was_parity_lost = false
   while stalls < max_stalls {
+    invariant request.upload == sent.key and request.tag / 256 == sent.key.crew % 256
+
     report.count(request)
 
     // With no fades nothing is drawn, so a seed flips the bits that it always has.
@@ -50,7 +52,7 @@ pub fn Link.upload(edit self, sent: Transfer) -> Report {
     stalls = if answer is none or answer == latest or is_in_fade { stalls + 1 } else { 0 }
     latest = answer else latest
 
-    request.tag +%= 1
+    request.tag = tag_for(sent.key.crew, report.packets)
     request.parity = match answer {
       // If only the reply was lost, the parity needn't be sent again. So ask first.
       none => none
@@ -62,6 +64,11 @@ pub fn Link.upload(edit self, sent: Transfer) -> Report {
   }
 
   fail error.other("nothing is getting through, so try again later to resume")
+}
+
+// A reply doesn't name its crew, and radios may hear each other's. So the tag has a byte for that.
+fn tag_for(crew: CrewId, earlier_requests: Int) -> u16 {
+  crew % 256 * 256 + u8.wrap(earlier_requests)
 }
 
 // Returns none if no reply to this request could be read in time.
