@@ -541,12 +541,44 @@ test "when the least start is dropped, a start comes down from where it is" {
   })
 }
 
-test "a block is learned from beginning at the least start, however little it took" {
+test "a first try brings a start below the least start, but a failure is learned from there" {
   with_server(() => {
     restart_under(16)
-    expect send_long(0, 0, 12) == untried(1, 16)
+    expect send_long(0, 0, 12) == untried(1, 12)
     expect send_long(1, 0, 6) == :send(1, Run { first: 6, count: 1 })
     expect send_long(1, 6, 14) == untried(2, 18)
+  })
+}
+
+test "a first try with fewer than 9 slices leaves a start of 9" {
+  with_server(() => {
+    restart_under(16)
+    expect send_long(0, 0, 8) == untried(1, 9)
+  })
+}
+
+test "a crew that was asked just before the least start was set isn't then asked for more" {
+  with_server(() => {
+    expect offer_long() == untried(0, 12)
+    restart_under(18)
+    for number in 0..u16(6) { expect send_long(number, 0, 12) == untried(number + 1, 12) }
+
+    expect send_long(6, 0, 6) == :send(6, Run { first: 6, count: 1 })
+    expect send_long(6, 6, 14) == untried(7, 19)
+  })
+}
+
+test "a least start that's raised between a request and its packet lifts only other crews" {
+  with_server(() => {
+    restart_under(16)
+    expect offer_long() == untried(0, 16)
+    restart_under(24)
+    expect send_long(0, 0, 16) == untried(1, 16)
+
+    other = Transfer(8, plot)
+    expect ask(Request { tag: 1, upload: other.key }) == untried(0, 24)
+    parity = other.parity(0, code.every_slice)
+    expect ask(Request { tag: 1, upload: other.key, parity }) == untried(1, 24)
   })
 }
 
