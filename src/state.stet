@@ -231,6 +231,17 @@ pub fn State.answer(edit self, request: Request, now: Moment, least_start: Start
     }
   }
 
+  // Whatever a crew was asked for, once its packet decodes on the first try it isn't told to start
+  // with more than that packet held, or 9. That goes for this reply, and under any later option.
+  claim if is_valid(old self)
+      and accepts_block(old self, request, result)
+      and attempt_count(old self, request.upload) == 0
+      and wanted_parity(old self, request) is some(heard) {
+    most = max(heard.run.count, 9)
+    (result is not :send(_, _) or (result is :send(_, run) and run.count <= most))
+      and every later: StartCount { start_slices(self, request.upload.crew, later) <= most }
+  }
+
   // Learning never brings a start down below the least start, or further below it.
   claim every crew: CrewId {
     start_slices(self, crew, least_start)

@@ -228,6 +228,26 @@ test "as the forest changes, a block that decodes at once is never followed by a
   }
 }
 
+// Between a reply and the radio's next packet, the office may restart with another least start.
+data Turn { least: StartCount, is_noisy: Bool }
+type Turns = List<Turn> where it.size <= 12
+
+test "however the least start changes, a first try isn't followed by a larger start" (
+  turns: Turns,
+) {
+  sent = Transfer(7, file_of(13))
+  var state = State {}, answer = state.offer(sent.key), is_first_try = true
+  for seed, turn in turns {
+    :send(number, run) = answer else panic("the file has more blocks than there are turns")
+    parity = as_heard(sent, number, run, if turn.is_noisy { :noisy } else { :clear }, seed)
+    answer = state.answer(Request { tag: 0, upload: sent.key, parity }, today, turn.least)
+
+    :send(next, asked) = answer else panic("the file has more blocks than there are turns")
+    if is_first_try and next > number { expect asked.count <= run.count }
+    is_first_try = next > number
+  }
+}
+
 test "after a fade, what's asked for follows the crew's start as it is now" {
   var state = State {}
   sent = Transfer(7, file_of(2))
