@@ -1,17 +1,14 @@
 # Notes
 
-## Open questions
-- **Should `--least-start` override rule 3?** Its ticket has every known crew go up to the least start, but doesn't mention that rule, which SPEC.md gives too. So the rule stands: a crew whose latest accepted block decoded on the first try keeps its lower start until a block fails. After a dry spell that's most crews, and each pays for one failed block. One such block counts as "recent blocks", as it always has in the claims for that rule.
-
 ## Rules that must always hold
 1. However sure a gateway is, a block is accepted only when its decoded bytes pass their checksum.
 2. Every bit of parity that the server has received counts with exactly its weight in every later attempt at that block, even after a restart. The one exception is an upload that's forgotten, as below. A bit of weight 0 never sways what's decoded.
-3. A crew whose recent blocks all decoded on the first try is never told to start with more.
+3. A crew whose recent blocks all decoded on the first try is never told to start with more, however the least start changes. After a block that decodes on the first try, its start is at most the slices in that packet, or 9 if that's more.
 4. When a block fails, the crew is asked for only a little more parity, and not for the whole block again.
 5. A delivered file is exactly the file that the crew sent.
 6. Once any version of the server has told a crew that its file has arrived, that file is never lost, and is delivered exactly as sent.
 7. The size of the files waiting for delivery never stops an upload while the data folder has room.
-8. Learning never brings a start down below the least start.
+8. Learning never brings a start down below the least start, except as rule 3 requires.
 9. Changing the least start loses no unfinished upload, and none of its parity.
 10. The sample radio never acts on a reply to another crew's sample radio, unless their numbers differ by a multiple of 256.
 
@@ -30,7 +27,7 @@
 - The server never gives up on a block. The sample radio stops after 60 requests in a row that get it no further. Parity that it lost in a fade gets it no further, unless the block is accepted.
 - A file is refused as packed wrongly if anything follows its contents but zeros to the end of that block. One that the first version acknowledged is delivered however it was padded, under the digest of all that was sent.
 - The least start is `--least-start`, from 9 to 24, and 9 by default. Any other value stops the server before it listens. It isn't saved.
-- A new crew starts with 12 slices or the least start, whichever is more. A known crew whose start is lower goes up to the least start at once, unless its latest accepted block decoded on the first try. That crew's start stays where it is until one of its blocks is accepted after a failure.
+- A new crew starts with 12 slices or the least start, whichever is more. A known crew whose start is lower goes up to the least start at once, unless its latest accepted block decoded on the first try. That crew's start doesn't rise until one of its blocks is accepted after a failure.
 - A start is saved only when a block is accepted, and is learned from the start as the option has left it, even if the radio was asked for that block under another least start.
 - After a block that took more than one try, the start rises halfway to what that block took, up to 24. It rises from the least start if that's more, whatever the crew's earlier blocks did.
 - A file may have 4 MiB. Its name is 1 to 128 bytes of UTF-8, with no slash, backslash, control character, line or paragraph separator or mark that changes the direction of text, and no dot at the start.

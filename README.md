@@ -41,8 +41,9 @@ The server learns that the forest has got worse only when blocks fail. When a we
 
     tmp/main --listen 127.0.0.1:7700 --out tmp/surveys --data tmp/data --least-start 18
 
-- A new crew starts with 12 slices or the least start, whichever is more. No start comes down below the least start.
-- A known crew whose start is lower goes up to the least start in one step. **The exception is a crew whose latest accepted block decoded on the first try,** since such a crew is never told to start with more. It keeps its start until a block fails, and goes up when that block is accepted.
+- A new crew starts with 12 slices or the least start, whichever is more.
+- A known crew whose start is lower goes up to the least start in one step, **unless its latest accepted block decoded on the first try,** since such a crew is never told to start with more. It keeps its start until a block fails, and goes up when that block is accepted.
+- After a block that decodes on the first try, the crew's start is never more than the slices in that packet, or 9 if that's more. This outranks the least start, and is the one way that a start comes down below it. So a crew that was asked for 12 just before a restart under 18 stays at 12 if they decode at once.
 - The option isn't remembered, so give it at every start for as long as it's wanted. Changing it loses no unfinished upload, and no parity.
 - When it's lowered or dropped, starts come down from where they are: by one slice a block, from the fourth first-try block in a row. A crew that had no block accepted in the meantime has the start that it had before.
 
@@ -56,7 +57,7 @@ The server learns that the forest has got worse only when blocks fail. When a we
 | 18 | 18 | 5.2 |
 | 24 | 24 | 4.0 |
 
-A crew that comes from clean air with a start of 9 gains less, because of the exception. Under 18, its first such file takes 12.3 packets in place of 15.7, and its second 4.6 in place of 5.8.
+A crew that comes from clean air with a start of 9 gains less, because it isn't lifted until a block fails. Under 18, its first such file takes 12.3 packets in place of 15.7, and its second 4.6 in place of 5.8.
 
 ## The protocol
 Numbers are big-endian, and bits go highest first.
@@ -99,9 +100,9 @@ A bit votes with its weight, and decoding finds the header or the block whose ag
 2. **Parity.** Each attempt at a block uses every packet that was saved for it since it became the wanted one. Each bit adds exactly its weight, so one of weight 0 adds nothing. Only parity for the wanted block begins or changes an upload, with one exception. An upload that has had none for 30 days may be forgotten, if a new one finds no place.
 3. **Starts.** A block that hasn't been tried is asked for with its crew's start.
    - Once a crew's block decodes on the first try, its start doesn't rise until one of its blocks is accepted after a failure, even if the least start changes. Every other crew's start is the least start or more.
-   - That holds only from when the block is accepted. So a crew that was asked for 12 slices just before a restart under 18 is next asked for 18, even if its 12 decode at once.
-   - While the server runs, a start rises only when one of the crew's blocks is accepted after a failure. It falls by more than one only when a block decodes from a single packet, and then not below the number of slices in that packet.
-   - Learning never brings a start down below the least start, and a crew's saved start changes only when one of its blocks is accepted.
+   - A block that decodes on the first try leaves a start of at most the number of slices in that packet, or 9 if that's more, whatever the least start was when the packet was asked for.
+   - While the server runs, a start rises only when one of the crew's blocks is accepted after a failure. It falls by more than one, or below the least start, only when a block decodes from a single packet, and then not below the number of slices in that packet.
+   - A crew's saved start changes only when one of its blocks is accepted.
 4. **A little more.** After a failed attempt, the server asks for 7 slices at most, which is less than the size of the block. That they're the slices that come next is only tested.
    - It asks for one slice, or for up to an eighth of what it has received for that block.
    - After a fade, it may instead ask for enough to bring what the block has taken up to the crew's start, or to the least start if that's more. A faded packet that fails adds nothing to what the block has taken.

@@ -38,13 +38,16 @@ pub fn Start.learn(edit self, attempts: Size, slices_used: Size, least: StartCou
   claim @streak == if attempts == 1 { old @streak + 1 } else { 0 }
 
   // However many blocks count as recent, a crew whose latest decoded at once doesn't start with
-  // more than before, or with more than that block needed unless that's below the least start.
+  // more than before, or with more than that block needed unless that's too few to correct with.
   claim if @streak > 0 {
-    @slices <= (old self).for_new_block(least) and @slices <= max(slices_used, least)
+    @slices <= (old self).for_new_block(least) and @slices <= max(slices_used, 9)
   }
 
-  // A start never comes down below the least start, and only a run of first tries stays below it.
-  claim @slices >= least or (old @streak > 0 and @streak > 0 and @slices == old @slices)
+  // A start comes down below the least start only to what has just decoded at once, and only a run
+  // of first tries stays below it.
+  claim @slices >= least
+    or (@streak > 0 and @slices == max(slices_used, 9))
+    or (old @streak > 0 and @streak > 0 and @slices == old @slices)
 
   // A crew isn't left sending too much, or too little, and isn't sent past what it needed.
   claim if @streak >= 4 { @slices < old @slices or @slices <= least }
@@ -55,8 +58,10 @@ pub fn Start.learn(edit self, attempts: Size, slices_used: Size, least: StartCou
   if attempts == 1 {
     start = @for_new_block(least)
     @streak += 1
-    lowered = if @streak >= recent_blocks { start - 1 } else { start }
-    @slices = max(min(lowered, slices_used), min(start, least))
+    lowered = if @streak >= recent_blocks and start > least { start - 1 } else { start }
+
+    // The crew may have been asked under a lower least start, so what it sent outranks this one.
+    @slices = max(min(lowered, slices_used), fewest_slices)
   } else {
     start = @for_failed_block(least)
     @streak = 0

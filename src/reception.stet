@@ -67,6 +67,7 @@ pub fn Reception.attempt(edit self, heard: Slices) -> Block? {
   claim if result is some(accepted) { accepted.bytes == viterbi.decode(@votes) }
   claim @attempts == old @attempts + 1
   claim @slices <= old @slices + heard.run.count
+  claim if old @slices == 0 and (old @arrived).is_empty() { @slices_used() <= heard.run.count }
 
   // A faded packet adds nothing to what the block has taken, unless it's the first and is enough.
   claim if weights.is_faded(heard.form, heard.bits) and (result is none or old @attempts > 0) {

@@ -242,10 +242,17 @@ pub fn State.answer(edit self, request: Request, now: Moment, least_start: Start
       and every later: StartCount { start_slices(self, request.upload.crew, later) <= most }
   }
 
-  // Learning never brings a start down below the least start, or further below it.
+  // Learning brings a start down below the least start, or further below it, only as a block of the
+  // crew's own decodes from a single packet, and never below what that packet held.
   claim every crew: CrewId {
-    start_slices(self, crew, least_start)
-      >= min(start_slices(old self, crew, least_start), least_start)
+    start = start_slices(self, crew, least_start)
+    if start < min(start_slices(old self, crew, least_start), least_start) {
+      crew == request.upload.crew
+        and attempt_count(old self, request.upload) == 0
+        and wanted_parity(old self, request) is some(heard)
+        and checksum.passes(decode_with(old self, request.upload, heard))
+        and start >= heard.run.count
+    }
   }
 
   // While the server goes on asking for a block, it keeps the parity that it had, and adds the new.
@@ -347,6 +354,7 @@ fn State.attempt(edit self, key: UploadKey, heard: Slices) -> Block? {
   claim (result is not none) == checksum.passes(decode_with(old self, key, heard))
   claim if result is some(accepted) { accepted.bytes == decode_with(old self, key, heard) }
   claim attempt_count(self, key) == attempt_count(old self, key) + 1
+  claim if (old @receptions).row(key) is none { used_count(self, key) <= heard.run.count }
   claim if weights.is_faded(heard.form, heard.bits)
       and (result is none or attempt_count(old self, key) > 0) {
     has_faded(self, key) and used_count(self, key) == used_count(old self, key)
@@ -385,7 +393,8 @@ fn State.accept(edit self, key: UploadKey, take decoded: Block, least_start: Sta
   claim if attempt_count(old self, key) == 1 {
     after = start_slices(self, key.crew, least_start)
     min(before - 1, used_count(old self, key)) <= after <= before
-      and after >= min(before, least_start)
+      and min(min(before, least_start), used_count(old self, key)) <= after
+      and after <= max(used_count(old self, key), 9)
   } else {
     start_slices(self, key.crew, least_start) >= before
   }

@@ -322,6 +322,7 @@ fn Crew.learn(edit self, tries: Int, taken: Int, least: Int) {
   if tries == 1 {
     if @first_tries.last_items(4) == [true, true, true, true] and slices > least { slices -= 1 }
     while slices > taken and slices > least { slices -= 1 }
+    if slices > max(taken, 9) { slices = max(taken, 9) }
   } else if taken > slices {
     slices = min(slices + (taken - slices + 1) / 2, 24)
   }
