@@ -4,7 +4,7 @@
 1. However sure a gateway is, a block is accepted only when its decoded bytes pass their checksum.
 2. Every bit of parity that the server has received counts with exactly its weight in every later attempt at that block, even after a restart. The one exception is an upload that's forgotten, as below. A bit of weight 0 never sways what's decoded.
 3. A crew whose recent blocks all decoded on the first try is never told to start with more, however the least start changes. After a block that decodes on the first try, its start is at most the slices in that packet, or 9 if that's more.
-4. When a block fails, the crew is asked for only a little more parity, and not for the whole block again.
+4. When a block fails, the crew is asked for only a little more parity, and not for the whole block again. It's asked for the slices that follow those that came in turn.
 5. A delivered file is exactly the file that the crew sent.
 6. Once any version of the server has told a crew that its file has arrived, that file is never lost, and is delivered exactly as sent.
 7. The size of the files waiting for delivery never stops an upload while the data folder has room.

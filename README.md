@@ -103,7 +103,8 @@ A bit votes with its weight, and decoding finds the header or the block whose ag
    - A block that decodes on the first try leaves a start of at most the number of slices in that packet, or 9 if that's more, whatever the least start was when the packet was asked for.
    - While the server runs, a start rises only when one of the crew's blocks is accepted after a failure. It falls by more than one, or below the least start, only when a block decodes from a single packet, and then not below the number of slices in that packet.
    - A crew's saved start changes only when one of its blocks is accepted.
-4. **A little more.** After a failed attempt, the server asks for 7 slices at most, which is less than the size of the block. That they're the slices that come next is only tested.
+4. **A little more.** After a failed attempt, the server asks for 7 slices at most, which is less than the size of the block.
+   - They're the slices that follow those that have come *in turn*. A packet is in turn if it begins where those ended, or at slice 0 if there are none. That holds of the fields in the reply, even if the radio only asks what to send.
    - It asks for one slice, or for up to an eighth of what it has received for that block.
    - After a fade, it may instead ask for enough to bring what the block has taken up to the crew's start, or to the least start if that's more. A faded packet that fails adds nothing to what the block has taken.
 5. **The right file.** A file goes in the outbox exactly when its accepted blocks, in order, are that file as the protocol packs it, and have the digest that the radio gave. Before its last block, an upload is refused only if it has too many blocks, or if it's new and finds no place.
@@ -123,7 +124,7 @@ It's also proved that every tag that the sample radio sends begins with its crew
 **Only tested:**
 - The decoder finds the message that best fits what was heard, and a bit of weight 0 doesn't sway it.
 - Packets of both kinds, checksums and digests are as described above, and packets read back as they were written. The names that are allowed are those in NOTES.md.
-- A crew's start comes down from the fourth first-try block in a row, and settles near what its forest needs. What a block took, and exactly which slices to ask for, are as NOTES.md says.
+- A crew's start comes down from the fourth first-try block in a row, and settles near what its forest needs. What a block took, and exactly how many more slices to ask for, are as NOTES.md says.
 - `--least-start` is read as described, and any other value stops the server before it listens. A restart that changes it loses no upload or parity (rule 9), and without it the starts are what they always were.
 - Requests get replies, and mixed uploads agree with a plain model. Parity and starts outlast a power failure.
 - A file in the outbox does get delivered, whole and despite crashes and disk faults, to its crew's folder and under a name that no other version has. One that can't be is tried once a minute.

@@ -95,6 +95,15 @@ fn read_request(header: [u8], form: Form, body: [u8]) -> Request? {
 }
 
 pub fn Reply.encode(self) -> List<u8> {
+  // A request for slices goes out with the block and the slices that the answer names.
+  claim if @answer is :send(number, run) {
+    any protect(message) returned sent {
+      sent == result
+        and message.size == 15
+        and message[10..] == [0] + big_endian_bytes(number, 2) + [u8(run.first), u8(run.count)]
+    }
+  }
+
   var bytes = List<u8>()
   bytes.put_be16(@tag)
   bytes.put_be64(@digest)

@@ -146,6 +146,14 @@ test "slices that arrive twice count once toward what a block took" {
   })
 }
 
+test "a failed block is asked for the slices that follow, however often the radio asks" {
+  with_server(() => {
+    expect send_long(0, 0, 6) == :send(0, Run { first: 6, count: 1 })
+    expect offer_long() == :send(0, Run { first: 6, count: 1 })
+    expect send_long(0, 6, 1) == :send(0, Run { first: 7, count: 1 })
+  })
+}
+
 test "parity for another block doesn't disturb the one that's wanted" {
   with_server(() => {
     expect send_slices(1, 0, 24) is some(:send(0, Run { first: 0, .. }))

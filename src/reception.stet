@@ -66,7 +66,8 @@ pub fn Reception.attempt(edit self, heard: Slices) -> Block? {
   claim (result is not none) == checksum.passes(viterbi.decode(@votes))
   claim if result is some(accepted) { accepted.bytes == viterbi.decode(@votes) }
   claim @attempts == old @attempts + 1
-  claim @slices <= old @slices + heard.run.count
+  claim @slices
+    == old @slices + if heard.run.first == old @slices % 24 { heard.run.count } else { 0 }
   claim if old @slices == 0 and (old @arrived).is_empty() { @slices_used() <= heard.run.count }
 
   // A faded packet adds nothing to what the block has taken, unless it's the first and is enough.

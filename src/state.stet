@@ -161,6 +161,19 @@ pub fn State.answer(edit self, request: Request, now: Moment, least_start: Start
     @receptions.row(request.upload) is none
   }
 
+  // A block that's asked for again is asked for the slices that follow those that came in turn,
+  // including any in this request. That count is saved for the next request to go on from.
+  claim if result is :send(number, run)
+      and is_valid(old self)
+      and number == accepted_count(old self, request.upload) {
+    in_turn = match wanted_parity(old self, request) {
+      some(heard) => in_turn_with(old self, request.upload, heard)
+      none => in_turn_count(old self, request.upload)
+    }
+
+    run.first == in_turn % 24 and in_turn_count(self, request.upload) == in_turn
+  }
+
   // A block that has failed is asked for one more slice, or for up to an eighth more, and always
   // for less than the eight that are its own size. After a fade, it's asked for the rest of its
   // crew's start or of the least start, if that's more.
@@ -354,6 +367,7 @@ fn State.attempt(edit self, key: UploadKey, heard: Slices) -> Block? {
   claim (result is not none) == checksum.passes(decode_with(old self, key, heard))
   claim if result is some(accepted) { accepted.bytes == decode_with(old self, key, heard) }
   claim attempt_count(self, key) == attempt_count(old self, key) + 1
+  claim in_turn_count(self, key) == in_turn_with(old self, key, heard)
   claim if (old @receptions).row(key) is none { used_count(self, key) <= heard.run.count }
   claim if weights.is_faded(heard.form, heard.bits)
       and (result is none or attempt_count(old self, key) > 0) {

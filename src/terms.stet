@@ -136,6 +136,17 @@ spec fn attempt_count(state: State, key: UploadKey) -> Int {
   state.receptions.row(key)?.attempts else 0
 }
 
+// How many slices of the wanted block have come in turn.
+spec fn in_turn_count(state: State, key: UploadKey) -> Int {
+  state.receptions.row(key)?.slices else 0
+}
+
+// The same once these slices have come too. They're in turn if they begin where the others ended.
+spec fn in_turn_with(state: State, key: UploadKey, heard: Slices) -> Int {
+  earlier = in_turn_count(state, key)
+  if heard.run.first == earlier % 24 { earlier + heard.run.count } else { earlier }
+}
+
 spec fn used_count(state: State, key: UploadKey) -> Int {
   state.receptions.row(key)?.slices_used() else 0
 }
