@@ -33,7 +33,6 @@
 - A file may have 4 MiB. Its name is 1 to 128 bytes of UTF-8, with no slash, backslash, control character, line or paragraph separator or mark that changes the direction of text, and no dot at the start.
 - A crew may have 100 unfinished uploads, and the server 2,000. An upload takes its place with its first parity, so asking what to send reserves nothing.
 - If a new upload finds no place, the one that has gone longest without parity is forgotten, provided that's 30 days or more by the server's clock. If its crew comes back, the file starts over.
-- A crew's file with the same name and contents as an earlier one is acknowledged at once and isn't delivered again, even if the first was removed from the folder. To send it again, rename it.
 - A file is acknowledged whether or not its crew's folder can be written, and there's no limit on how many may wait.
 - A file that can't be written to its folder is logged, and tried again once a minute. A crash just after writing one makes the server write it again, under the same name.
 - Blocks, parity and receipts are in Stet's tables on disk, which the store reads for itself.

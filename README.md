@@ -18,6 +18,8 @@ The radio has two more options, which are independent:
 
 Just after the last reply, the file appears as `crew-7/plot.29e184ac2b9d7fd2.csv`. Its digest is in its name, so a new version doesn't replace an old one. `--data` holds unfinished uploads, files that have yet to be delivered and what has been learned, so they all outlast a restart. Crews don't sign in, so keep the port on the gateways' network. Whoever can reach it can upload as any crew, disturb an upload, or take every place for 30 days with 2,000 small packets.
 
+**A delivered file that's deleted doesn't come back.** If the crew sends it again with the same name and contents, they're told that it has arrived, and nothing appears in the folder. The server can't tell that from a radio that missed its last reply. To send it again, the crew should rename the file.
+
 **The gateways' network must carry datagrams of 4,896 bytes** if they grade packets. That's more than one Ethernet frame holds, so it has to pass IP fragments or larger frames.
 
 The server needs 64 MB of memory. That covers 20,000 finished files that are waiting because their folder can't be written, whatever their sizes, and each one beyond that needs up to 1 KB more. Their contents stay in the data folder, and are read 16 KiB at a time for delivery. Unfinished uploads are there too, and may come to 9 GB before the store's own overhead. While large files are being delivered, a reply may take a tenth of a second.
@@ -128,6 +130,7 @@ It's also proved that every tag that the sample radio sends begins with its crew
 - `--least-start` is read as described, and any other value stops the server before it listens. A restart that changes it loses no upload or parity (rule 9), and without it the starts are what they always were.
 - Requests get replies, and mixed uploads agree with a plain model. Parity and starts outlast a power failure.
 - A file in the outbox does get delivered, whole and despite crashes and disk faults, to its crew's folder and under a name that no other version has. One that can't be is tried once a minute.
+- A delivered file that's deleted isn't delivered again, unless the crew renames it.
 - An earlier version's data opens, and its waiting files are moved and delivered, however they were padded, and despite crashes and disk faults. The bits that it saved weigh 4.
 - The second byte of the sample radio's tag counts its requests, and two radios that hear each other's replies both get their files through.
 - The sample radio's noise, weights and fades are as described above. Graded, the example file costs at most 16 slices a block at 5%, 24 at 10%, and 15 at 1% with `--fades 0.1`.

@@ -224,6 +224,17 @@ test "a last block that arrives several times at once is acknowledged each time,
   })
 }
 
+test "a file that the office deleted comes back only if the crew renames it" {
+  with_server(() => {
+    expect send_file(7, plot) == :received and is_delivered(7, plot)
+    main_host().edit_disk(disk => { _ = disk.files.swap_remove(csv_path(7, plot)) })
+    expect send_file(7, plot) == :received and not is_delivered(7, plot)
+
+    renamed = Survey { ..plot, name: "plot-again.csv" }
+    expect send_file(7, renamed) == :received and is_delivered(7, renamed)
+  })
+}
+
 // A name that was acknowledged but couldn't be written would stay in the outbox for good.
 fn expect_delivery(name: survey.Name) {
   with_server(() => {
