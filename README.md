@@ -112,11 +112,11 @@ A bit votes with its weight, and decoding finds the header or the block whose ag
 5. **The right file.** A file goes in the outbox exactly when its accepted blocks, in order, are that file as the protocol packs it, and have the digest that the radio gave. Before its last block, an upload is refused only if it has too many blocks, or if it's new and finds no place.
 6. **No lost file.** A radio is told that its file has arrived only after a file with that digest was saved in the outbox. It stays there unchanged until all of its contents have been written out in order, and safely saved. Taking it out changes nothing else that's saved, and the server never removes a delivered file.
 
-It's also proved that every tag that the sample radio sends begins with its crew's byte, and that it takes an answer only from a reply with that tag. So it never acts on a reply to a sample radio whose crew has another byte (rule 10).
+For rule 10, it's proved that the sample radio begins every tag with its crew's byte, and takes an answer only from a reply with its request's tag. It reports success only after such a reply has said that the file has arrived. That a tag reads back as it was written is only tested.
 
 **Where the proofs stop:**
 - They're about calls that return. A request that panicked would save nothing, and get no reply.
-- They assume that Stet's store and file calls work as documented (its tables on disk are still experimental), and that the data was written by this server, starting from none.
+- They assume that Stet's store and file calls work as documented (its tables on disk are still experimental), and that the data was written by this server, starting from none. So rule 6 is only tested for a file that an earlier version acknowledged.
 - A file is delivered a piece at a time. The last step, which hands each piece to the file on disk, is only tested.
 - Time is the server's clock, so setting that forward can make an upload look abandoned.
 - That the accepted blocks are the ones that the radio sent rests on the CRC-32 and the 64-bit digest. Those catch noise, but not forgery.
