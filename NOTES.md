@@ -30,10 +30,11 @@
 - A new crew starts with 12 slices or the least start, whichever is more. A known crew whose start is lower goes up to the least start at once, unless its latest accepted block decoded on the first try. That crew's start doesn't rise until one of its blocks is accepted after a failure.
 - A start is saved only when a block is accepted, and is learned from the start as the option has left it, even if the radio was asked for that block under another least start.
 - After a block that took more than one try, the start rises halfway to what that block took, up to 24. It rises from the least start if that's more, whatever the crew's earlier blocks did.
-- A file may have 4 MiB. Its name is 1 to 128 bytes of UTF-8, with no slash, backslash, control character, line or paragraph separator or mark that changes the direction of text, and no dot at the start.
+- A file may have 4 MiB. Its name is 1 to 128 bytes of UTF-8, with no slash, backslash, control character, line or paragraph separator or mark that changes the direction of text, nothing from U+10FE80 to U+10FEFF, and no dot at the start.
 - A crew may have 100 unfinished uploads, and the server 2,000. An upload takes its place with its first parity, so asking what to send reserves nothing.
 - If a new upload finds no place, the one that has gone longest without parity is forgotten, provided that's 30 days or more by the server's clock. If its crew comes back, the file starts over.
 - A file is acknowledged whether or not its crew's folder can be written, and there's no limit on how many may wait.
+- A crew's folder can't be a link to somewhere outside `--out`, so its files wait until the link is removed. `--out` itself may be a link.
 - A file that can't be written to its folder is logged, and tried again once a minute. A crash just after writing one makes the server write it again, under the same name.
 - Blocks, parity and receipts are in Stet's tables on disk, which the store reads for itself.
 - Names in the output folder that begin with a dot are unfinished writes.
