@@ -1,16 +1,14 @@
 # Notes
 
 ## Rules that must always hold
-1. However sure a gateway is, a block is accepted only when its decoded bytes pass their checksum.
-2. Every bit of parity that the server has received counts with exactly its weight in every later attempt at that block, even after a restart. The one exception is an upload that's forgotten, as below. A bit of weight 0 never sways what's decoded.
-3. A crew whose recent blocks all decoded on the first try is never told to start with more, however the least start changes. After a block that decodes on the first try, its start is at most the slices in that packet, or 9 if that's more.
-4. When a block fails, the crew is asked for only a little more parity, and not for the whole block again. It's asked for the slices that follow those that came in turn.
-5. A delivered file is exactly the file that the crew sent.
-6. Once any version of the server has told a crew that its file has arrived, that file is never lost, and is delivered exactly as sent.
-7. The size of the files waiting for delivery never stops an upload while the data folder has room.
-8. Learning never brings a start down below the least start, except as rule 3 requires.
-9. Changing the least start loses no unfinished upload, and none of its parity.
-10. The sample radio never acts on a reply to another crew's sample radio, unless their numbers differ by a multiple of 256.
+1. **Checksums.** However sure a gateway is, a block is accepted only when its decoded bytes pass their checksum.
+2. **Parity.** Every bit of parity that the server has received counts with exactly its weight in every later attempt at that block, so a bit of weight 0 never sways what's decoded. No restart loses an unfinished upload or any of its parity, even if it changes the least start. The one exception is an upload that's forgotten after 30 days, when its place is needed.
+3. **Starts.** A crew whose recent blocks all decoded on the first try is never told to start with more, however the least start changes. After a block that decodes on the first try, its start is at most the slices in that packet, or 9 if that's more. Except as that requires, learning never brings a start down below the least start.
+4. **A little more.** When a block fails, the crew is asked for only a little more parity, and not for the whole block again. It's asked for the slices that follow those that came in turn.
+5. **The right file.** A delivered file is exactly the file that the crew sent.
+6. **No lost file.** Once any version of the server has told a crew that its file has arrived, that file is never lost, and is delivered.
+7. **Waiting files.** The size of the files waiting for delivery never stops an upload while the data folder has room.
+8. **Tags.** The sample radio never acts on a reply to another crew's sample radio, unless their numbers differ by a multiple of 256.
 
 ## Other rules
 - Crews don't sign in. The port stays on the gateways' network.

@@ -97,7 +97,7 @@ A bit votes with its weight, and decoding finds the header or the block whose ag
 - Each further request for that block is for the usual number of slices, or for the crew's current start less what the block has taken so far if that's more. It's still 7 at most. For this, every crew's start counts as the least start if it's lower.
 
 ## How sure it is
-**Proved,** under any least start. These are rules 1 to 6 of NOTES.md, with rule 8 under "Starts". The *outbox* is where a finished file waits in the data folder until it's delivered.
+**Proved,** under any least start. These are rules 1 to 6 of NOTES.md. The *outbox* is where a finished file waits in the data folder until it's delivered.
 1. **Checksums.** A block is accepted exactly when its decoded bytes pass their checksum, whatever the weights. Those bytes are what's saved, and they stay as they are until the upload ends.
 2. **Parity.** Each attempt at a block uses every packet that was saved for it since it became the wanted one. Each bit adds exactly its weight, so one of weight 0 adds nothing. Only parity for the wanted block begins or changes an upload, with one exception. An upload that has had none for 30 days may be forgotten, if a new one finds no place.
 3. **Starts.** A block that hasn't been tried is asked for with its crew's start.
@@ -112,7 +112,7 @@ A bit votes with its weight, and decoding finds the header or the block whose ag
 5. **The right file.** A file goes in the outbox exactly when its accepted blocks, in order, are that file as the protocol packs it, and have the digest that the radio gave. Before its last block, an upload is refused only if it has too many blocks, or if it's new and finds no place.
 6. **No lost file.** A radio is told that its file has arrived only after a file with that digest was saved in the outbox. It stays there unchanged until all of its contents have been written out in order, and safely saved. Taking it out changes nothing else that's saved, and the server never removes a delivered file.
 
-For rule 10, it's proved that the sample radio begins every tag with its crew's byte, and takes an answer only from a reply with its request's tag. It reports success only after such a reply has said that the file has arrived. That a tag reads back as it was written is only tested.
+For rule 8, it's proved that the sample radio begins every tag with its crew's byte, and takes an answer only from a reply with its request's tag. It reports success only after such a reply has said that the file has arrived. That a tag reads back as it was written is only tested.
 
 **Where the proofs stop:**
 - They're about calls that return. A request that panicked would save nothing, and get no reply.
@@ -127,7 +127,7 @@ For rule 10, it's proved that the sample radio begins every tag with its crew's 
 - The decoder finds the message that best fits what was heard, and a bit of weight 0 doesn't sway it.
 - Packets of both kinds, checksums and digests are as described above, and packets read back as they were written. The names that are allowed are those in NOTES.md.
 - A crew's start comes down from the fourth first-try block in a row, and settles near what its forest needs. What a block took, and exactly how many more slices to ask for, are as NOTES.md says.
-- `--least-start` is read as described, and any other value stops the server before it listens. A restart that changes it loses no upload or parity (rule 9), and without it the starts are what they always were.
+- `--least-start` is read as described, and any other value stops the server before it listens. A restart that changes it loses no upload or parity, and without it the starts are what they always were.
 - Requests get replies, and mixed uploads agree with a plain model. Parity and starts outlast a power failure.
 - A file in the outbox does get delivered, whole and despite crashes and disk faults, to its crew's folder and under a name that no other version has. One that can't be is tried once a minute.
 - A delivered file that's deleted isn't delivered again, unless the crew renames it.
