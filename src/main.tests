@@ -1,5 +1,4 @@
 // These tests run the real main on a simulated network, disk and clock.
-import json
 import random
 import tasks
 import server/rules
@@ -12,110 +11,52 @@ import /share/checksum
 import /share/code { Run }
 import /share/forest
 import /share/survey { Survey }
-import /share/transfer { Transfer }
 import /share/viterbi
 import /share/votes { Votes }
 import /share/weights { Weight }
 import /share/wire { CrewId, Answer, Parity, Reply, Request, UploadKey }
+import ./scenes/helpers {
+  Sample, answer_to, arguments, block_folder, exchange, ff_csv, flipped, graded, long,
+  lose_power_and_restart, numbered_file, odd_csv, padded_files, plot, restart_under, ridge,
+  saved_rows, text_file, two_csv, unblock_folder, with_server,
+}
 
 with scenarios
 
-const arguments: [Str] = ["--listen", "127.0.0.1:8090", "--out", "surveys"]
-
-fn with_server(scene: fn()) {
-  scenarios.run(main, settings: arguments, other_programs: _ => print_row_counts(), scene)
-}
-
-data RowCounts { uploads: Int, outbox: Int }
-RowCounts is json.Json
-
-fn print_row_counts() -> u8 {
-  with saved_state.Store = saved_state_disk.open_in(database, "data") {
-    saved = database.state()
-    Console.print(json.encode(RowCounts {
-      uploads: saved.uploads.size(),
-      outbox: saved.waiting.size(),
-    }))
-  }
-
-  0
-}
-
-// Restarts the server, and counts the rows that it had saved.
-fn saved_rows() -> RowCounts {
-  kill()
-  printed = main_host().run_command("", program: "count-rows").stdout
-  start([])
-  json.decode<RowCounts>(printed)
-}
-
-// Sends a datagram from the named radio, and returns the one that comes back, if any.
-fn exchange(radio: Str, datagram: [u8]) -> List<u8> {
-  udp_connect_to(radio, 8090)
-  write_bytes(radio, datagram, 1s).bytes()
-}
-
-// Requests with different tags come from different ports, so they can be made at once.
-fn ask(request: Request) -> Answer? {
-  reply = try Reply.decode(exchange("radio-{request.tag}", request.encode()))
-  expect reply.tag == request.tag and reply.digest == request.upload.digest
-  reply.answer
-}
-
-// This takes two blocks.
-const plot = Survey { name: "plot.csv", contents: copy "oak,41,18.5\n".repeat(40).bytes }
-const plot_transfer = Transfer(7, plot)
-const upload = plot_transfer.key
-
 test "an offer is told what to send, and the upload begins with its first parity" {
   with_server(() => {
-    expect ask(Request { tag: 1, upload }) == :send(0, Run { first: 0, count: 12 })
-    expect ask(Request { tag: 2, upload }) == :send(0, Run { first: 0, count: 12 })
+    expect plot.ask() == :send(0, Run { first: 0, count: 12 })
+    expect plot.request(none, tag: 2) == :send(0, Run { first: 0, count: 12 })
     expect saved_rows().uploads == 0
-    expect send_slices(0, 0, 6) is some(:send(0, _))
+    expect plot.send(0, 0, 6) is some(:send(0, _))
     expect saved_rows().uploads == 1
   })
-}
-
-fn send_slices(number: u16, first: code.SliceNumber, count: code.SliceCount) -> Answer? {
-  parity = plot_transfer.parity(number, Run { first, count })
-  ask(Request { tag: u16(first), upload, parity })
 }
 
 // Fewer than eight slices hold fewer bits than a block has, so these can't decode alone.
 test "parity from before a power failure is combined with what comes after" {
   with_server(() => {
-    expect send_slices(0, 0, 6) == :send(0, Run { first: 6, count: 1 })
-    power_loss()
-    start([])
-    expect ask(Request { tag: 2, upload }) == :send(0, Run { first: 6, count: 1 })
-    expect send_slices(0, 6, 3) is some(:send(1, _))
-    expect send_slices(1, 0, 9) == :received
+    expect plot.send(0, 0, 6) == :send(0, Run { first: 6, count: 1 })
+    lose_power_and_restart()
+    expect plot.ask() == :send(0, Run { first: 6, count: 1 })
+    expect plot.send(0, 6, 3) is some(:send(1, _))
+    expect plot.send(1, 0, 9) == :received
   })
 }
 
 test "a crew's start outlasts a restart" {
   with_server(() => {
-    expect send_slices(0, 0, 6) is some(:send(0, _))
-    expect send_slices(0, 6, 14) == :send(1, Run { first: 0, count: 16 })
-    power_loss()
-    start([])
-    expect ask(Request { tag: 2, upload }) == :send(1, Run { first: 0, count: 16 })
+    expect plot.send(0, 0, 6) is some(:send(0, _))
+    expect plot.send(0, 6, 14) == :send(1, Run { first: 0, count: 16 })
+    lose_power_and_restart()
+    expect plot.ask() == :send(1, Run { first: 0, count: 16 })
   })
-}
-
-// This takes three blocks.
-const ridge_transfer = Transfer(7, Survey { name: "ridge.csv", contents: List.filled(900, u8(1)) })
-
-fn send_ridge(number: u16, first: code.SliceNumber, count: code.SliceCount) -> Answer? {
-  parity = ridge_transfer.parity(number, Run { first, count })
-  ask(Request { tag: 1, upload: ridge_transfer.key, parity })
 }
 
 test "a block that decodes at once from slices out of turn doesn't lower the start" {
   (first, count) = each((1, 24), (12, 12))
   with_server(() => {
-    expect send_ridge(0, first, count) == :send(1, Run { first: 0, count: 12 })
+    expect ridge.send(0, first, count) == :send(1, Run { first: 0, count: 12 })
   })
 }
 
@@ -123,122 +64,95 @@ test "slices that came out of turn count toward what a block took, even after a 
   (early, asked, late) = each(((18, 6), 0, (0, 18)), ((0, 6), 6, (7, 17)))
   restarts = each(false, true)
   with_server(() => {
-    expect send_ridge(0, early.0, early.1) == :send(0, Run { first: asked, count: 1 })
+    expect ridge.send(0, early.0, early.1) == :send(0, Run { first: asked, count: 1 })
     if restarts {
       kill()
       start([])
     }
 
-    expect send_ridge(0, late.0, late.1) == :send(1, Run { first: 0, count: 18 })
+    expect ridge.send(0, late.0, late.1) == :send(1, Run { first: 0, count: 18 })
 
     // Slices out of turn don't lower a start that was learned, either.
-    expect send_ridge(1, 1, 24) == :send(2, Run { first: 0, count: 18 })
+    expect ridge.send(1, 1, 24) == :send(2, Run { first: 0, count: 18 })
   })
 }
 
 test "slices that arrive twice count once toward what a block took" {
   with_server(() => {
     for _ in 0..2 {
-      expect send_ridge(0, 0, 6) == :send(0, Run { first: 6, count: 1 })
+      expect ridge.send(0, 0, 6) == :send(0, Run { first: 6, count: 1 })
     }
 
-    expect send_ridge(0, 6, 8) == :send(1, Run { first: 0, count: 13 })
+    expect ridge.send(0, 6, 8) == :send(1, Run { first: 0, count: 13 })
   })
 }
 
 test "a failed block is asked for the slices that follow, however often the radio asks" {
   with_server(() => {
-    expect send_long(0, 0, 6) == :send(0, Run { first: 6, count: 1 })
-    expect offer_long() == :send(0, Run { first: 6, count: 1 })
-    expect send_long(0, 6, 1) == :send(0, Run { first: 7, count: 1 })
+    expect long.send(0, 0, 6) == :send(0, Run { first: 6, count: 1 })
+    expect long.ask() == :send(0, Run { first: 6, count: 1 })
+    expect long.send(0, 6, 1) == :send(0, Run { first: 7, count: 1 })
   })
 }
 
 test "parity for another block doesn't disturb the one that's wanted" {
   with_server(() => {
-    expect send_slices(1, 0, 24) is some(:send(0, Run { first: 0, .. }))
-    expect send_slices(0, 0, 9) is some(:send(1, _))
-    expect send_slices(1, 0, 6) == :send(1, Run { first: 6, count: 1 })
-    expect send_slices(0, 0, 24) == :send(1, Run { first: 6, count: 1 })
-    expect send_slices(1, 6, 3) == :received
+    expect plot.send(1, 0, 24) is some(:send(0, Run { first: 0, .. }))
+    expect plot.send(0, 0, 9) is some(:send(1, _))
+    expect plot.send(1, 0, 6) == :send(1, Run { first: 6, count: 1 })
+    expect plot.send(0, 0, 24) == :send(1, Run { first: 6, count: 1 })
+    expect plot.send(1, 6, 3) == :received
   })
 }
 
 test "packets for one block that arrive at once are all used" {
   with_server(() => {
-    _ = simulate(only: [], () => tasks.map_index(3, i => send_slices(0, 3 * i, 3)))
-    expect ask(Request { tag: 2, upload }) is some(:send(1, _))
+    _ = simulate(only: [], () => tasks.map_index(3, i => plot.send(0, 3 * i, 3)))
+    expect plot.ask() is some(:send(1, _))
   })
-}
-
-// Sends what's asked for, undamaged. Returns the last answer, or none if a reply didn't come.
-fn send_transfer(sent: Transfer) -> Answer? {
-  tag = sent.key.crew
-  var answer = ask(Request { tag, upload: sent.key })
-  while answer is some(:send(number, run)) {
-    answer = ask(Request { tag, upload: sent.key, parity: sent.parity(number, run) })
-  }
-
-  answer
-}
-
-fn send_file(crew: CrewId, file: Survey) -> Answer? { send_transfer(Transfer(crew, file)) }
-
-fn csv_path(crew: CrewId, file: Survey) -> Text {
-  "surveys/crew-{crew}/{file.name.trim_suffix(".csv")}.{survey.digest(file.pack()).hex(16)}.csv"
-}
-
-// Delivery follows the last reply, so this allows it a moment.
-fn is_delivered(crew: CrewId, file: Survey) -> Bool {
-  becomes_true(1s, () => read_file_bytes(csv_path(crew, file)) == file.contents)
 }
 
 test "each version of a file is delivered to its crew's folder" {
   with_server(() => {
-    emptied = Survey { name: plot.name, contents: [] }
-    expect send_file(7, plot) == :received and send_file(7, emptied) == :received
-    expect is_delivered(7, plot) and is_delivered(7, emptied)
-    expect not is_delivered(8, plot) and saved_rows().outbox == 0
+    emptied = Sample(7, text_file(plot.file.name, ""))
+    expect plot.upload() == :received and emptied.upload() == :received
+    expect plot.is_delivered() and emptied.is_delivered()
+    expect not Sample(8, plot.file).is_delivered() and saved_rows().outbox == 0
   })
 }
 
 test "a last block that arrives several times at once is acknowledged each time, and delivered once" {
   with_server(() => {
-    expect send_slices(0, 0, 9) is some(:send(1, _))
-    parity = plot_transfer.parity(1, code.every_slice)
-    answers = simulate(only: [], () => tasks.map_index(3, i => ask(Request {
-      tag: u16(i),
-      upload,
-      parity,
-    })))
-
-    expect answers.all(answer => answer == :received) and is_delivered(7, plot)
+    expect plot.send(0, 0, 9) is some(:send(1, _))
+    parity = plot.transfer.parity(1, code.every_slice)
+    answers = simulate(only: [], () => tasks.map_index(3, i => plot.request(parity, tag: u16(i))))
+    expect answers.all(answer => answer == :received) and plot.is_delivered()
 
     // Someone collects the file, and a restart and another copy don't bring it back.
     wait(1s)
     power_loss()
-    main_host().edit_disk(disk => { _ = disk.files.swap_remove(csv_path(7, plot)) })
+    plot.collect()
     start([])
-    expect send_slices(1, 0, 24) == :received
-    expect not is_delivered(7, plot) and saved_rows().uploads == 0
+    expect plot.send(1, 0, 24) == :received
+    expect not plot.is_delivered() and saved_rows().uploads == 0
   })
 }
 
 test "a file that the office deleted comes back only if the crew renames it" {
   with_server(() => {
-    expect send_file(7, plot) == :received and is_delivered(7, plot)
-    main_host().edit_disk(disk => { _ = disk.files.swap_remove(csv_path(7, plot)) })
-    expect send_file(7, plot) == :received and not is_delivered(7, plot)
+    expect plot.upload() == :received and plot.is_delivered()
+    plot.collect()
+    expect plot.upload() == :received and not plot.is_delivered()
 
-    renamed = Survey { ..plot, name: "plot-again.csv" }
-    expect send_file(7, renamed) == :received and is_delivered(7, renamed)
+    renamed = Sample(7, Survey { ..plot.file, name: "plot-again.csv" })
+    expect renamed.upload() == :received and renamed.is_delivered()
   })
 }
 
 // A name that was acknowledged but couldn't be written would stay in the outbox for good.
 fn expect_delivery(name: survey.Name) {
   with_server(() => {
-    expect send_file(7, Survey { name, contents: [] }) == :received
+    expect Sample(7, text_file(name, "")).upload() == :received
     wait(1s)
     expect saved_rows().outbox == 0
   })
@@ -256,18 +170,17 @@ test "a file with any name that's allowed is delivered" (name: survey.Name) {
 
 test "a file that can't be delivered waits, and doesn't hold up the others" {
   with_server(() => {
-    write_file("surveys/crew-7", "This is in the way of crew 7's folder.")
+    block_folder(7)
     since = checkpoint()
-    expect send_file(7, plot) == :received and send_file(8, plot) == :received
-    expect is_delivered(8, plot) and since.was_logged("couldn't deliver a file from crew 7")
+    expect plot.upload() == :received and Sample(8, plot.file).upload() == :received
+    expect Sample(8, plot.file).is_delivered()
+      and since.was_logged("couldn't deliver a file from crew 7")
 
-    main_host().edit_disk(disk => { _ = disk.files.swap_remove("surveys/crew-7") })
+    unblock_folder(7)
     wait(1m)
-    expect is_delivered(7, plot)
+    expect plot.is_delivered()
   })
 }
-
-fn numbered_file(number: Int) -> Survey { Survey { name: "plot-{number}.csv", contents: [] } }
 
 fn failed_deliveries(since: scenarios.Checkpoint, crew: CrewId) -> Int {
   since.log_lines().count(line => line.contains("couldn't deliver a file from crew {crew}:"))
@@ -275,9 +188,11 @@ fn failed_deliveries(since: scenarios.Checkpoint, crew: CrewId) -> Int {
 
 test "a file that arrives doesn't have every waiting file tried again" {
   with_server(() => {
-    write_file("surveys/crew-7", "This is in the way of crew 7's folder.")
+    block_folder(7)
     since = checkpoint()
-    for number in 0..10 { expect send_file(7, numbered_file(number)) == :received }
+    for number in 0..10 {
+      expect Sample(7, numbered_file(number)).upload() == :received
+    }
 
     expect failed_deliveries(since, 7) == 10
   })
@@ -293,12 +208,12 @@ test "whatever else arrives, a file is tried at once, and then once a minute" (a
     for number, arrival in arrivals {
       crew = u16(number)
       if arrival.is_blocked {
-        write_file("surveys/crew-{crew}", "This is in the way of the crew's folder.")
+        block_folder(crew)
         blocked.push((crew, checkpoint()))
       }
 
-      expect send_file(crew, numbered_file(number)) == :received
-      expect arrival.is_blocked or is_delivered(crew, numbered_file(number))
+      expect Sample(crew, numbered_file(number)).upload() == :received
+      expect arrival.is_blocked or Sample(crew, numbered_file(number)).is_delivered()
       wait(1s * arrival.seconds_to_next)
     }
 
@@ -315,42 +230,44 @@ test "whatever else arrives, a file is tried at once, and then once a minute" (a
 test "parity that can't be saved isn't answered" {
   with_server(() => {
     set_disk_fault(:full)
-    expect send_slices(0, 0, 9) is none
+    expect plot.send(0, 0, 9) is none
     set_disk_fault(:ok)
-    expect becomes_true(1m, () => send_file(7, plot) == :received)
-    expect is_delivered(7, plot)
+    expect becomes_true(1m, () => plot.upload() == :received)
+    expect plot.is_delivered()
   })
 }
 
 test "the server outlasts a bad disk, and then delivers every file that was waiting" {
   with_server(() => {
     since = checkpoint()
-    write_file("surveys/crew-7", "This is in the way of crew 7's folder.")
-    for number in 0..2 { expect send_file(7, numbered_file(number)) == :received }
+    block_folder(7)
+    for number in 0..2 {
+      expect Sample(7, numbered_file(number)).upload() == :received
+    }
 
-    main_host().edit_disk(disk => { _ = disk.files.swap_remove("surveys/crew-7") })
+    unblock_folder(7)
     set_disk_fault(each(:error, :full, :slow(200s)))
-    expect send_file(8, plot) is none
+    expect Sample(8, plot.file).upload() is none
     wait(3m)
     set_disk_fault(:ok)
     wait(5m)
 
-    expect since.exit_codes() == [] and send_file(8, plot) == :received
-    expect is_delivered(7, numbered_file(0)) and is_delivered(7, numbered_file(1))
-    expect is_delivered(8, plot)
+    expect since.exit_codes() == [] and Sample(8, plot.file).upload() == :received
+    expect Sample(7, numbered_file(0)).is_delivered() and Sample(7, numbered_file(1)).is_delivered()
+    expect Sample(8, plot.file).is_delivered()
   })
 }
 
 test "whatever fails, a file that was acknowledged is delivered, and no part of one is" {
   with_server(() => {
-    expect send_slices(0, 0, 9) is some(:send(1, _))
-    answer = simulate(() => send_slices(1, 0, 9))
+    expect plot.send(0, 0, 9) is some(:send(1, _))
+    answer = simulate(() => plot.send(1, 0, 9))
     power_loss()
-    expect read_file_bytes(csv_path(7, plot)) is none or is_delivered(7, plot)
+    expect read_file_bytes(plot.path()) is none or plot.is_delivered()
 
     start([])
-    if answer != :received { expect send_file(7, plot) == :received }
-    expect is_delivered(7, plot)
+    if answer != :received { expect plot.upload() == :received }
+    expect plot.is_delivered()
   })
 }
 
@@ -359,7 +276,7 @@ test "a datagram that isn't a request gets no reply" {
     expect exchange("stranger", "hello").is_empty()
     expect exchange("stranger", List.filled(wire.max_request_size, u8(0))).is_empty()
     expect exchange("stranger", List.filled(9_000, u8(1))).is_empty()
-    expect ask(Request { tag: 1, upload }) is not none
+    expect plot.ask() is not none
   })
 }
 
@@ -373,34 +290,12 @@ test "the server stops promptly when it's told to" {
 
 // ## Graded packets
 
-const first_twelve = Run { first: 0, count: 12 }
-const accepted: Answer = :send(1, first_twelve)
-
-// The header and the parity of a plain packet for block 0 of `ridge_transfer`.
-fn ridge_packet(run: Run) -> (List<u8>, List<u8>) {
-  packet =
-    Request { tag: 1, upload: ridge_transfer.key, parity: ridge_transfer.parity(0, run) }.encode()
-  (copy packet[..72], copy packet[72..])
-}
-
-fn graded(bits: [u8], weight: Weight = 7) -> List<u8> { weights.grade(bits, _ => weight) }
-
-fn flipped(bits: [u8]) -> List<u8> { bits.map(byte => ~byte) }
-
-fn answer_to(datagram: [u8]) -> Answer? { Reply.decode(exchange("gateway", datagram))?.answer }
-
-fn restart_if(restarts: Bool) {
-  if not restarts { return }
-  power_loss()
-  start([])
-}
-
 test "a graded packet is answered, unless its size is wrong or its header says nothing" {
   with_server(() => {
-    offer = graded(Request { tag: 1, upload: ridge_transfer.key }.encode())
-    expect offer.size == 288 and answer_to(offer) == :send(0, first_twelve)
+    offer = graded(Request { tag: 1, upload: ridge.transfer.key }.encode())
+    expect offer.size == 288 and answer_to(offer) == :send(0, Run { first: 0, count: 12 })
 
-    (header, parity) = ridge_packet(first_twelve)
+    (header, parity) = ridge.packet(0, 0, 12)
     packet = graded(header + parity)
     for dropped in [
       packet + [0],
@@ -412,7 +307,7 @@ test "a graded packet is answered, unless its size is wrong or its header says n
       expect exchange("gateway", dropped).is_empty()
     }
 
-    expect packet.size == 2_592 and answer_to(packet) == accepted
+    expect packet.size == 2_592 and answer_to(packet) == :send(1, Run { first: 0, count: 12 })
   })
 }
 
@@ -425,54 +320,46 @@ fn with_every_fifth_flipped(bits: [u8]) -> List<u8> {
 
 test "guesses don't outvote clear bits, in a header or in a block" {
   with_server(() => {
-    (header, parity) = ridge_packet(code.every_slice)
+    (header, parity) = ridge.packet(0, 0, 24)
     parts = [header, parity].map(part => with_every_fifth_flipped(part))
     expect exchange("gateway", parts[0] + parts[1]).is_empty()
 
     packet = parts.flat_map(part => weights.grade(part, bit => if bit % 5 == 0 { 1 } else { 7 }))
-    expect answer_to(packet) == accepted
+    expect answer_to(packet) == :send(1, Run { first: 0, count: 12 })
   })
 }
 
-// What to expect of slices 0 to 11 with that weight, after a plain packet that had them all wrong.
-fn expect_weighed_against_plain(weight: Weight) {
-  (header, parity) = ridge_packet(first_twelve)
-  expect answer_to(graded(header) + graded(parity, weight))
-    == if weight > 4 { accepted } else { :send(0, Run { first: 12, count: 1 }) }
-}
-
 test "a plain bit is outvoted by one of weight 5, and not by one of weight 3" {
-  (weight, restarts) = (each(5, 3), each(false, true))
+  (weight, answer) = each(
+    (5, Answer.send(1, Run { first: 0, count: 12 })),
+    (3, Answer.send(0, Run { first: 12, count: 1 })),
+  )
+  restarts = each(false, true)
   with_server(() => {
-    (header, parity) = ridge_packet(first_twelve)
+    (header, parity) = ridge.packet(0, 0, 12)
     expect answer_to(header + flipped(parity)) == :send(0, Run { first: 12, count: 1 })
-    restart_if(restarts)
-    expect_weighed_against_plain(u8(weight))
+    if restarts { lose_power_and_restart() }
+    expect ridge.send_graded(0, 0, 12, _ => u8(weight)) == answer
   })
 }
 
 // ## Fades
 
-fn send_graded(run: Run, weight_of: fn(Size) -> Weight) -> Answer? {
-  (header, parity) = ridge_packet(run)
-  answer_to(graded(header) + weights.grade(parity, weight_of))
-}
-
 test "after a fade, the rest of the start is asked for, and the start doesn't rise" {
   restarts = each(false, true)
   with_server(() => {
-    expect send_graded(first_twelve, _ => 0) == :send(0, Run { first: 12, count: 7 })
-    restart_if(restarts)
-    expect send_ridge(0, 12, 7) == :send(0, Run { first: 19, count: 5 })
-    restart_if(restarts)
-    expect send_ridge(0, 19, 5) == accepted
+    expect ridge.send_graded(0, 0, 12, _ => 0) == :send(0, Run { first: 12, count: 7 })
+    if restarts { lose_power_and_restart() }
+    expect ridge.send(0, 12, 7) == :send(0, Run { first: 19, count: 5 })
+    if restarts { lose_power_and_restart() }
+    expect ridge.send(0, 19, 5) == :send(1, Run { first: 0, count: 12 })
   })
 }
 
 test "a packet has faded if its parity's weights average less than 1, and not if exactly 1" {
   (first_weight, count) = each((1, 1), (0, 7))
   with_server(() => {
-    (header, parity) = ridge_packet(first_twelve)
+    (header, parity) = ridge.packet(0, 0, 12)
     heard = weights.grade(flipped(parity), bit => if bit == 0 { u8(first_weight) } else { 1 })
     expect answer_to(graded(header) + heard) == :send(0, Run { first: 12, count })
   })
@@ -481,54 +368,30 @@ test "a packet has faded if its parity's weights average less than 1, and not if
 test "faded packets still vote" {
   restarts = each(false, true)
   with_server(() => {
-    expect send_graded(first_twelve, bit => u8(bit % 2)) == :send(0, Run { first: 12, count: 7 })
-    restart_if(restarts)
-    expect send_graded(first_twelve, bit => u8(1 - bit % 2)) == accepted
+    expect ridge.send_graded(0, 0, 12, bit => u8(bit % 2)) == :send(0, Run { first: 12, count: 7 })
+    if restarts { lose_power_and_restart() }
+    expect ridge.send_graded(0, 0, 12, bit => u8(1 - bit % 2))
+      == :send(1, Run { first: 0, count: 12 })
   })
 }
 
 test "a faded packet that decodes at the first try counts toward what its block took" {
   with_server(() => {
-    expect send_graded(code.every_slice, bit => if bit == 0 { 0 } else { 1 }) == accepted
+    expect ridge.send_graded(0, 0, 24, bit => if bit == 0 { 0 } else { 1 })
+      == :send(1, Run { first: 0, count: 12 })
   })
 }
 
 // ## A least start
 
-// This takes twenty blocks.
-const long_transfer = Transfer(7, Survey { name: "long.csv", contents: List.filled(7_400, u8(1)) })
-expect long_transfer.key.block_count == 20
-
-// With none, the server isn't given the option.
-fn restart_under(least_start: Int?) {
-  option: List<Text> = if least_start is some(slices) { ["--least-start", "{slices}"] } else { [] }
-  start(arguments.map(argument => "{argument}") + option)
-}
-
-fn offer_long() -> Answer? { ask(Request { tag: 1, upload: long_transfer.key }) }
-
-fn send_long(number: u16, first: code.SliceNumber, count: code.SliceCount) -> Answer? {
-  parity = long_transfer.parity(number, Run { first, count })
-  ask(Request { tag: 1, upload: long_transfer.key, parity })
-}
-
-// Sends the first slices of a block, graded, with weight 0 on all of the parity.
-fn send_long_in_fade(number: u16, count: code.SliceCount) -> Answer? {
-  parity = long_transfer.parity(number, Run { first: 0, count })
-  packet = Request { tag: 1, upload: long_transfer.key, parity }.encode()
-  answer_to(graded(packet[..72]) + graded(packet[72..], 0))
-}
-
-fn untried(number: u16, count: code.SliceCount) -> Answer { :send(number, Run { first: 0, count }) }
-
 // Asks what to send, and sends those blocks as asked. Returns how many slices each was asked for.
 fn starts_of(first: u16, last: u16) -> List<Int> {
-  var answer = offer_long(), starts = List<Int>()
+  var answer = long.ask(), starts = List<Int>()
   for number in first..=last {
     some(:send(_, run)) = answer else panic("block {number} wasn't asked for")
-    expect answer == untried(number, run.count)
+    expect answer == :send(number, Run { first: 0, count: run.count })
     starts.push(run.count)
-    answer = send_long(number, 0, run.count)
+    answer = long.send(number, 0, run.count)
   }
 
   starts
@@ -539,7 +402,7 @@ test "a new crew starts with 12 slices or the least start, whichever is more" {
     each((some(16), 16), (some(24), 24), (some(10), 12), (some(9), 12), (none, 12))
   with_server(() => {
     restart_under(least_start)
-    expect offer_long() == untried(0, count)
+    expect long.ask() == :send(0, Run { first: 0, count })
   })
 }
 
@@ -563,65 +426,66 @@ test "when the least start is dropped, a start comes down from where it is" {
 test "a first try brings a start below the least start, but a failure is learned from there" {
   with_server(() => {
     restart_under(16)
-    expect send_long(0, 0, 12) == untried(1, 12)
-    expect send_long(1, 0, 6) == :send(1, Run { first: 6, count: 1 })
-    expect send_long(1, 6, 14) == untried(2, 18)
+    expect long.send(0, 0, 12) == :send(1, Run { first: 0, count: 12 })
+    expect long.send(1, 0, 6) == :send(1, Run { first: 6, count: 1 })
+    expect long.send(1, 6, 14) == :send(2, Run { first: 0, count: 18 })
   })
 }
 
 test "a first try with fewer than 9 slices leaves a start of 9" {
   with_server(() => {
     restart_under(16)
-    expect send_long(0, 0, 8) == untried(1, 9)
+    expect long.send(0, 0, 8) == :send(1, Run { first: 0, count: 9 })
   })
 }
 
 test "a crew that was asked just before the least start was set isn't then asked for more" {
   with_server(() => {
-    expect offer_long() == untried(0, 12)
+    expect long.ask() == :send(0, Run { first: 0, count: 12 })
     restart_under(18)
-    for number in 0..u16(6) { expect send_long(number, 0, 12) == untried(number + 1, 12) }
+    for number in 0..u16(6) {
+      expect long.send(number, 0, 12) == :send(number + 1, Run { first: 0, count: 12 })
+    }
 
-    expect send_long(6, 0, 6) == :send(6, Run { first: 6, count: 1 })
-    expect send_long(6, 6, 14) == untried(7, 19)
+    expect long.send(6, 0, 6) == :send(6, Run { first: 6, count: 1 })
+    expect long.send(6, 6, 14) == :send(7, Run { first: 0, count: 19 })
   })
 }
 
 test "a least start that's raised between a request and its packet lifts only other crews" {
   with_server(() => {
     restart_under(16)
-    expect offer_long() == untried(0, 16)
+    expect long.ask() == :send(0, Run { first: 0, count: 16 })
     restart_under(24)
-    expect send_long(0, 0, 16) == untried(1, 16)
+    expect long.send(0, 0, 16) == :send(1, Run { first: 0, count: 16 })
 
-    other = Transfer(8, plot)
-    expect ask(Request { tag: 1, upload: other.key }) == untried(0, 24)
-    parity = other.parity(0, code.every_slice)
-    expect ask(Request { tag: 1, upload: other.key, parity }) == untried(1, 24)
+    other = Sample(8, plot.file)
+    expect other.ask() == :send(0, Run { first: 0, count: 24 })
+    expect other.send(0, 0, 24) == :send(1, Run { first: 0, count: 24 })
   })
 }
 
 test "a known crew goes up to the least start, and keeps that only once a block is accepted" {
   with_server(() => {
-    expect send_long(0, 0, 6) is some(:send(0, _))
-    expect send_long(0, 6, 8) == untried(1, 13)
+    expect long.send(0, 0, 6) is some(:send(0, _))
+    expect long.send(0, 6, 8) == :send(1, Run { first: 0, count: 13 })
     restart_under(16)
-    expect offer_long() == untried(1, 16)
+    expect long.ask() == :send(1, Run { first: 0, count: 16 })
     restart_under(none)
-    expect offer_long() == untried(1, 13)
+    expect long.ask() == :send(1, Run { first: 0, count: 13 })
 
     restart_under(16)
-    expect send_long(1, 0, 16) == untried(2, 16)
+    expect long.send(1, 0, 16) == :send(2, Run { first: 0, count: 16 })
     restart_under(none)
-    expect offer_long() == untried(2, 16)
+    expect long.ask() == :send(2, Run { first: 0, count: 16 })
   })
 }
 
 test "after a fade, the rest of the least start is asked for" {
   with_server(() => {
     restart_under(16)
-    expect send_long_in_fade(0, 16) == :send(0, Run { first: 16, count: 7 })
-    expect send_long(0, 16, 7) == :send(0, Run { first: 23, count: 7 })
+    expect long.send_graded(0, 0, 16, _ => 0) == :send(0, Run { first: 16, count: 7 })
+    expect long.send(0, 16, 7) == :send(0, Run { first: 23, count: 7 })
   })
 }
 
@@ -636,8 +500,8 @@ test "a crew whose blocks decode at once isn't lifted to the least start until o
     // Nor does it come down any further.
     expect starts_of(next, next + 4) == List.filled(5, count)
 
-    expect send_long(next + 5, 0, 6) == :send(next + 5, Run { first: 6, count: 1 })
-    expect send_long(next + 5, 6, more) == untried(next + 6, learned)
+    expect long.send(next + 5, 0, 6) == :send(next + 5, Run { first: 6, count: 1 })
+    expect long.send(next + 5, 6, more) == :send(next + 6, Run { first: 0, count: learned })
   })
 }
 
@@ -645,12 +509,12 @@ test "a block that fades goes by the least start, even if those before it decode
   with_server(() => {
     expect starts_of(0, 0) == [12]
     restart_under(16)
-    expect send_long_in_fade(1, 12) == :send(1, Run { first: 12, count: 7 })
-    expect send_long(1, 12, 7) == :send(1, Run { first: 19, count: 7 })
+    expect long.send_graded(1, 0, 12, _ => 0) == :send(1, Run { first: 12, count: 7 })
+    expect long.send(1, 12, 7) == :send(1, Run { first: 19, count: 7 })
 
     // No block was accepted under the option, so it has left nothing behind.
     restart_under(none)
-    expect offer_long() == :send(1, Run { first: 19, count: 5 })
+    expect long.ask() == :send(1, Run { first: 19, count: 5 })
   })
 }
 
@@ -658,19 +522,21 @@ test "changing the least start loses no accepted block, and no parity" {
   (earlier, later) = each((none, some(16)), (some(16), some(24)), (some(16), none))
   with_server(() => {
     restart_under(earlier)
-    expect send_slices(0, 0, 9) is some(:send(1, _))
-    expect send_slices(1, 0, 6) == :send(1, Run { first: 6, count: 1 })
+    expect plot.send(0, 0, 9) is some(:send(1, _))
+    expect plot.send(1, 0, 6) == :send(1, Run { first: 6, count: 1 })
     restart_under(later)
-    expect send_slices(1, 6, 3) == :received and is_delivered(7, plot)
+    expect plot.send(1, 6, 3) == :received and plot.is_delivered()
   })
 }
 
 // ## Data from an earlier version
 
-// The server wrote this folder when it kept each waiting file in one row. `old_file` is waiting for
+// The server wrote this folder when it kept each waiting file in one row. `old_csv` is waiting for
 // crew 7, whose `numbered_file(0)` has had slices 0 to 5 of its only block.
 const old_data = embed "../test/old-data/"
-const old_file = Survey { name: "old.csv", contents: List.filled_by(30_000, i => u8.wrap(i / 7)) }
+
+const old_csv =
+  Sample(7, Survey { name: "old.csv", contents: List.filled_by(30_000, i => u8.wrap(i / 7)) })
 
 // The scene has to start the server.
 fn with_data(folder: [(Str, [u8])], scene: fn()) {
@@ -682,14 +548,13 @@ fn with_data(folder: [(Str, [u8])], scene: fn()) {
 test "an earlier version's waiting file is delivered, and its half-heard block is finished" {
   with_data(old_data, () => {
     start([])
-    expect is_delivered(7, old_file)
-    expect ask(Request { tag: 1, upload: Transfer(7, old_file).key }) == :received
+    expect old_csv.is_delivered()
+    expect old_csv.ask() == :received
 
-    half = Transfer(7, numbered_file(0))
-    expect ask(Request { tag: 2, upload: half.key }) == :send(0, Run { first: 6, count: 1 })
-    parity = half.parity(0, Run { first: 6, count: 6 })
-    expect ask(Request { tag: 3, upload: half.key, parity }) == :received
-    expect is_delivered(7, numbered_file(0))
+    half = Sample(7, numbered_file(0))
+    expect half.ask() == :send(0, Run { first: 6, count: 1 })
+    expect half.send(0, 6, 6) == :received
+    expect half.is_delivered()
   })
 }
 
@@ -701,39 +566,12 @@ test "whatever fails in the first start on an earlier version's data, its file i
     })
 
     power_loss()
-    expect read_file_bytes(csv_path(7, old_file)) is none or is_delivered(7, old_file)
+    expect read_file_bytes(old_csv.path()) is none or old_csv.is_delivered()
 
     start([])
-    expect is_delivered(7, old_file)
+    expect old_csv.is_delivered()
   })
 }
-
-// The first version acknowledged a file whatever followed its contents.
-data PaddedFile { file: Survey, padding: List<u8> }
-
-fn PaddedFile.transfer(self) -> Transfer {
-  end = survey.contents_offset(@file.name) + @file.contents.size
-  Transfer.of_packed(7, concat([@file.pack()[..end], @padding]))
-}
-
-fn PaddedFile.path(self) -> Text {
-  "surveys/crew-7/{@file.name.trim_suffix(".csv")}.{@transfer().key.digest.hex(16)}.csv"
-}
-
-fn PaddedFile.is_delivered(self) -> Bool {
-  path = @path()
-  becomes_true(1s, () => read_file_bytes(path) == @file.contents)
-}
-
-fn padded(name: survey.Name, contents: Str, byte: u8, count: Size) -> PaddedFile {
-  file = Survey { name, contents: copy contents.bytes }
-  PaddedFile { file, padding: List.filled(count, byte) }
-}
-
-const odd_csv = padded("odd.csv", "x".repeat(367), 0, 379)
-const two_csv = padded("two.csv", "abc", 0, 364 + 2 * 379)
-const ff_csv = padded("ff.csv", "abc", 0xff, 365)
-const padded_files = [odd_csv, two_csv, ff_csv]
 
 expect odd_csv.path() == "surveys/crew-7/odd.ebebb8fc281122df.csv"
 expect two_csv.path() == "surveys/crew-7/two.68e5ab9878c064bb.csv"
@@ -749,20 +587,18 @@ const reopened_data = embed "../test/reopened-data/"
 fn expect_none_comes_back() {
   wait(1s)
   kill()
-  for each_file in padded_files {
-    main_host().edit_disk(disk => { _ = disk.files.swap_remove(each_file.path()) })
-  }
+  for sample in padded_files { sample.collect() }
 
   start([])
-  for each_file in padded_files {
-    expect send_transfer(each_file.transfer()) == :received and not each_file.is_delivered()
+  for sample in padded_files {
+    expect sample.upload() == :received and not sample.is_delivered()
   }
 }
 
 test "the first version's waiting files are delivered once, however they were padded" {
   with_data(padded_data, () => {
     start([])
-    for each_file in padded_files { expect each_file.is_delivered() }
+    for sample in padded_files { expect sample.is_delivered() }
 
     expect_none_comes_back()
   })
@@ -792,13 +628,13 @@ FirstState is saved_state.Stored {
 
 const first_database = saved_state.Database<FirstState>.new()
 
-fn acknowledge_as_first_version(files: [PaddedFile]) -> u8 {
+fn acknowledge_as_first_version(files: [Sample]) -> u8 {
   with saved_state.Store = saved_state_disk.open_in(first_database, "data") {
     first_database.upkeep().run(() => {
-      for each_file in files {
-        key = each_file.transfer().key
+      for sample in files {
+        key = sample.transfer.key
         first_database.change(rules.no_caller(), (state, tx) => {
-          state.outbox.put(key, each_file.file)
+          state.outbox.put(key, sample.file)
           state.receipts.put(key, FirstReceipt { received_at: tx.now })
         })
       }
@@ -814,18 +650,16 @@ type SpareBytes = Int where 0 <= it < 379
 data Shape { full_blocks: FewBlocks, spare_bytes: SpareBytes, extra_blocks: FewBlocks, filler: u8 }
 type Shapes = List<Shape> where it.size <= 3
 
-fn Shape.file(self, number: Int) -> PaddedFile {
+fn Shape.sample(self, number: Int) -> Sample {
   name = numbered_file(number).name
   size = max(379 * (@full_blocks + 1) - survey.contents_offset(name) - @spare_bytes, 0)
   to_block_end = (-survey.contents_offset(name) - size).floor_mod(379)
-  PaddedFile {
-    file: Survey { name, contents: random.new(number).bytes(size) },
-    padding: List.filled(to_block_end + 379 * @extra_blocks, @filler),
-  }
+  file = Survey { name, contents: random.new(number).bytes(size) }
+  Sample.padded(file, List.filled(to_block_end + 379 * @extra_blocks, @filler))
 }
 
 test "any file that the first version could acknowledge is delivered as sent" (shapes: Shapes) {
-  files = List.filled_by(shapes.size, number => shapes[number].file(number))
+  files = List.filled_by(shapes.size, number => shapes[number].sample(number))
   scenarios.run(
     main,
     autostart: false,
@@ -834,8 +668,8 @@ test "any file that the first version could acknowledge is delivered as sent" (s
     () => {
       expect main_host().run_command("", program: "first-version").exit_code == 0
       start([])
-      for each_file in files {
-        expect each_file.is_delivered() and send_transfer(each_file.transfer()) == :received
+      for sample in files {
+        expect sample.is_delivered() and sample.upload() == :received
       }
     },
   )
@@ -843,33 +677,36 @@ test "any file that the first version could acknowledge is delivered as sent" (s
 
 test "a new upload that's padded wrongly is refused" {
   with_server(() => {
-    for each_file in padded_files {
-      expect send_transfer(each_file.transfer()) == :refused(:bad_file)
-      expect not each_file.is_delivered()
+    for sample in padded_files {
+      expect sample.upload() == :refused(:bad_file)
+      expect not sample.is_delivered()
     }
   })
 }
 
-// The server wrote this folder before bits had weights. `ridge_transfer` has had slices 0 to 11 of
+// The server wrote this folder before bits had weights. `ridge` has had slices 0 to 11 of
 // block 0, with every bit flipped.
 const ungraded_data = embed "../test/ungraded-data/"
 
 test "a bit that an earlier version saved weighs the same as a plain one" {
   with_data(ungraded_data, () => {
     start([])
-    expect send_ridge(0, 0, 12) == :send(0, Run { first: 12, count: 1 })
+    expect ridge.send(0, 0, 12) == :send(0, Run { first: 12, count: 1 })
 
     // The two packets have canceled out, and the first isn't weighed again as it's read back.
-    power_loss()
-    start([])
-    expect send_ridge(0, 0, 12) == :send(1, Run { first: 0, count: 12 })
+    lose_power_and_restart()
+    expect ridge.send(0, 0, 12) == :send(1, Run { first: 0, count: 12 })
   })
 }
 
 test "a bit that an earlier version saved is outvoted by one of weight 5, and not by one of 3" {
+  (weight, answer) = each(
+    (5, Answer.send(1, Run { first: 0, count: 12 })),
+    (3, Answer.send(0, Run { first: 12, count: 1 })),
+  )
   with_data(ungraded_data, () => {
     start([])
-    expect_weighed_against_plain(each(5, 3))
+    expect ridge.send_graded(0, 0, 12, _ => u8(weight)) == answer
   })
 }
 
@@ -897,7 +734,7 @@ table Sender | crew: CrewId | file_name: Str {
   same_file  | 8            | "plot.csv"
 }
 
-fn Sender.file(self) -> Survey { Survey { name: @file_name, contents: plot.contents } }
+fn Sender.sample(self) -> Sample { Sample(@crew, Survey { ..plot.file, name: @file_name }) }
 
 // A packet is graded if it has a heaviest weight.
 data Packet { sender: Sender, is_last_block: Bool, run: Run, is_noisy: Bool, heaviest: Weight? }
@@ -905,8 +742,7 @@ type Step = offer(Sender) | send(Packet) | lose_power
 type Steps = List<Step> where it.size <= 24
 
 fn Packet.as_heard(self, edit rng: random.Rng) -> Parity {
-  var parity = Transfer(@sender.crew, @sender.file())
-      .parity(if @is_last_block { 1 } else { 0 }, @run)
+  var parity = @sender.sample().transfer.parity(if @is_last_block { 1 } else { 0 }, @run)
     else panic("each file has two blocks")
   if @is_noisy {
     parity.slices.bits = forest.garble(parity.slices.bits, 0.06, edit rng)
@@ -921,7 +757,7 @@ fn Packet.as_heard(self, edit rng: random.Rng) -> Parity {
 }
 
 fn Model.compare(edit self, sender: Sender, parity: Parity?) {
-  answer = ask(Request { tag: 1, upload: Transfer(sender.crew, sender.file()).key, parity })
+  answer = sender.sample().request(parity)
   if parity is some(heard) { @hear(heard) }
   if @next_block == 2 {
     expect answer == :received
@@ -940,18 +776,15 @@ test "uploads that are mixed with each other and with power failures agree with 
         :offer(sender) => models[Int(sender)].compare(sender, none)
         :send(packet) =>
           models[Int(packet.sender)].compare(packet.sender, packet.as_heard(edit rng))
-        :lose_power => {
-          power_loss()
-          start([])
-        }
+        :lose_power => lose_power_and_restart()
       }
     }
 
     // Whatever came before, every file can still be finished.
     for sender in Sender.all {
-      expect is_delivered(sender.crew, sender.file()) == (models[Int(sender)].next_block == 2)
-      expect send_file(sender.crew, sender.file()) == :received
-      expect is_delivered(sender.crew, sender.file())
+      expect sender.sample().is_delivered() == (models[Int(sender)].next_block == 2)
+      expect sender.sample().upload() == :received
+      expect sender.sample().is_delivered()
     }
   })
 }

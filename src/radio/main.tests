@@ -6,10 +6,12 @@ import server/scenarios {
 }
 import /share/wire { Request }
 import /src/main as server
+import /src/scenes/helpers { Sample, text_file }
 
 with scenarios
 
-const trees = List.filled_by(150, i => "{i},spruce,{20 + i * 7 % 31}\n").join("")
+const plot =
+  text_file("plot.csv", List.filled_by(150, i => "{i},spruce,{20 + i * 7 % 31}\n").join(""))
 
 fn with_server(scene: fn()) {
   scenarios.run(
@@ -23,23 +25,15 @@ fn with_server(scene: fn()) {
 fn upload(crew: Int, noise: F64, options: Str = "") -> CommandResult {
   arguments = "--to server:8090 --crew {crew} --noise {noise} --seed {crew} field/plot.csv"
   truck = host("truck-{crew}")
-  truck.write_file("field/plot.csv", trees)
+  truck.write_file("field/plot.csv", plot.contents)
   truck.run_command("{arguments} {options}".trim(), program: "radio")
-}
-
-const plot = Survey { name: "plot.csv", contents: copy trees.bytes }
-
-fn is_delivered(crew: Int, file: Survey = plot) -> Bool {
-  digest = survey.digest(file.pack())
-  path = "surveys/crew-{crew}/{file.name.trim_suffix(".csv")}.{digest.hex(16)}.csv"
-  becomes_true(1s, () => read_file_bytes(path) == file.contents)
 }
 
 test "a file crosses a clear link, and isn't sent a second time" {
   with_server(() => {
     expect upload(7, 0.0).stdout
       == "plot.csv was received: 6 blocks in 7 packets and 69 slices, starting with 12 at first and 10 by the end\n"
-    expect is_delivered(7)
+    expect Sample(7, plot).is_delivered()
     expect upload(7, 0.0).stdout == "plot.csv was received: the server already had it\n"
   })
 }
@@ -47,7 +41,9 @@ test "a file crosses a clear link, and isn't sent a second time" {
 test "crews in different forests upload at once" {
   with_server(() => {
     results = tasks.map_index(4, crew => upload(crew, 0.04 * F64(crew)))
-    for crew, result in results { expect result.exit_code == 0 and is_delivered(crew) }
+    for crew, result in results {
+      expect result.exit_code == 0 and Sample(u16(crew), plot).is_delivered()
+    }
   })
 }
 
@@ -57,7 +53,9 @@ test "crews with and without a grading gateway upload at once" {
       upload(crew, 0.06 * F64(crew / 2), if crew % 2 == 0 { "--graded" } else { "" })
     })
 
-    for crew, result in results { expect result.exit_code == 0 and is_delivered(crew) }
+    for crew, result in results {
+      expect result.exit_code == 0 and Sample(u16(crew), plot).is_delivered()
+    }
   })
 }
 
@@ -67,13 +65,13 @@ test "a radio outwaits a server that's down for a while" {
       () => upload(7, 0.12),
       () => {
         wait(3s)
-        expect not is_delivered(7)
+        expect not Sample(7, plot).is_delivered()
         kill()
         wait(10s)
         start([])
       },
     )
-    expect result.exit_code == 0 and is_delivered(7)
+    expect result.exit_code == 0 and Sample(7, plot).is_delivered()
   })
 }
 
@@ -87,7 +85,7 @@ test "a radio gives up when nothing gets through" {
 test "a file gets through fades, graded or not" {
   with_server(() => {
     expect upload(7, 0.01, each("--fades 0.5", "--fades 0.5 --graded")).exit_code == 0
-    expect is_delivered(7)
+    expect Sample(7, plot).is_delivered()
   })
 }
 
@@ -152,7 +150,7 @@ fn upload_together(crews: [CrewId], file: Survey) -> Relayed {
   Relayed { results, tags: since.output(on: host("relay")).lines().map(line => "{line}") }
 }
 
-const no_trees = Survey { name: "report.csv", contents: copy "no trees\n".bytes }
+const no_trees = text_file("report.csv", "no trees\n")
 
 test "a radio isn't misled by the reply to another crew that has sent the same file" {
   with_server(() => {
@@ -179,6 +177,6 @@ test "a tag's count begins again after 255, and leaves the crew's byte alone" {
     relayed = upload_together([255], file)
     expect relayed.tags.size == 301
     expect [0, 1, 255, 256].map(at => relayed.tags[at]) == ["ff00", "ff01", "ffff", "ff00"]
-    expect relayed.results[0].exit_code == 0 and is_delivered(255, file)
+    expect relayed.results[0].exit_code == 0 and Sample(255, file).is_delivered()
   })
 }
