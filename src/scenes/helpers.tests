@@ -168,6 +168,10 @@ pub fn Sample.is_delivered(self) -> Bool {
   becomes_true(1s, () => read_file_bytes(path) == @file.contents)
 }
 
+expect odd_csv.path() == "surveys/crew-7/odd.ebebb8fc281122df.csv"
+expect two_csv.path() == "surveys/crew-7/two.68e5ab9878c064bb.csv"
+expect ff_csv.path() == "surveys/crew-7/ff.e520bf7c36bedb33.csv"
+
 // The office takes the delivered file out of its folder.
 pub fn Sample.collect(self) { delete(@path()) }
 
