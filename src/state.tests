@@ -3,24 +3,71 @@ import /share/forest { Noise }
 import /share/transfer { Transfer }
 import /share/wire { Parity }
 
+// ## Helpers
+
 const today = Moment.from_ms(1_800_000_000_000)
 
 fn file_of(blocks: Size, name: Str = "plot.csv") -> Survey {
   Survey { name, contents: List.filled_by(blocks * block.payload_size - 200, i => u8.wrap(i / 3)) }
 }
 
-fn State.offer(edit self, key: UploadKey, now: Moment = today) -> Answer {
-  @answer(Request { tag: 0, upload: key }, now, 9)
+// How a packet is heard. A faint one has faded, but by so little that it may decode.
+table Air | has_faded: Bool {
+  clear   | false
+  noisy   | false
+  graded  | false
+  faint   | true
+  lost    | true
 }
 
-fn State.hear(edit self, sent: Transfer, number: u16, run: Run, now: Moment = today) -> Answer {
-  @answer(Request { tag: 0, upload: sent.key, parity: sent.parity(number, run) }, now, 9)
+fn as_heard(sent: Transfer, number: u16, run: Run, air: Air, seed: Int) -> Parity {
+  clean = sent.parity(number, run)?.slices.bits else panic("the file has that block")
+  var rng = random.new(seed)
+  bits = match air {
+    :clear => clean
+    :noisy => forest.garble(clean, 0.1, edit rng)
+    :graded => weights.grade(forest.garble(clean, 0.05, edit rng), _ => u8(rng.between(1, 7)))
+    :faint => weights.grade(clean, bit => if bit == 0 { 0 } else { 1 })
+    :lost => weights.grade(rng.bytes(clean.size), _ => 0)
+  }
+
+  form: weights.Form = if air is :clear | :noisy { :plain } else { :graded }
+  Parity { block: number, slices: Slices { run, form, bits } }
+}
+
+// The other helpers all go through this one.
+fn State.request(
+  edit self,
+  key: UploadKey,
+  parity: Parity?,
+  now: Moment = today,
+  least: StartCount = 9,
+) -> Answer {
+  @answer(Request { tag: 0, upload: key, parity }, now, least)
+}
+
+// Asks what to send.
+fn State.ask(edit self, key: UploadKey, now: Moment = today, least: StartCount = 9) -> Answer {
+  @request(key, none, now, least)
+}
+
+fn State.send(
+  edit self,
+  sent: Transfer,
+  number: u16,
+  run: Run,
+  air: Air = :clear,
+  seed: Int = 1,
+  now: Moment = today,
+  least: StartCount = 9,
+) -> Answer {
+  @request(sent.key, as_heard(sent, number, run, air, seed), now, least)
 }
 
 // Sends what's asked for, undamaged, and returns the last answer.
 fn State.upload(edit self, sent: Transfer) -> Answer {
-  var answer = @offer(sent.key)
-  while answer is :send(number, run) { answer = @hear(sent, number, run) }
+  var answer = @ask(sent.key)
+  while answer is :send(number, run) { answer = @send(sent, number, run) }
 
   answer
 }
@@ -33,18 +80,20 @@ fn State.waiting_file(self, key: UploadKey) -> Survey {
   Survey { name: label.name, contents: pieces.flat_map(piece => piece) }
 }
 
+// ## Finished files
+
 test "a finished file moves to the outbox, and isn't asked for again" {
   var state = State {}
   sent = Transfer(7, file_of(3))
   expect state.upload(sent) == :received
   expect state.waiting_file(sent.key) == file_of(3)
 
-  expect state.offer(sent.key) == :received
-  expect state.hear(sent, 2, code.every_slice) == :received
+  expect state.ask(sent.key) == :received
+  expect state.send(sent, 2, code.every_slice) == :received
   expect state.uploads.size() == 0 and state.receptions.size() == 0
 
   state.mark_delivered(sent.key)
-  expect state.hear(sent, 2, code.every_slice) == :received
+  expect state.send(sent, 2, code.every_slice) == :received
   expect state.waiting.size() == 0 and state.has_no_uploads()
 }
 
@@ -61,15 +110,17 @@ test "a waiting file reads back wherever its contents begin and end" {
 
 test "two crews that send the same file each have their own upload" {
   var state = State {}
-  expect state.hear(Transfer(7, file_of(2)), 0, code.every_slice) is :send(1, _)
-  expect state.offer(Transfer(8, file_of(2)).key) is :send(0, _)
+  expect state.send(Transfer(7, file_of(2)), 0, code.every_slice) is :send(1, _)
+  expect state.ask(Transfer(8, file_of(2)).key) is :send(0, _)
 }
+
+// ## Files that are refused
 
 test "a wrong block that passes its checksum is caught by the digest, and the file is sent again" {
   var state = State {}
   sent = Transfer(7, file_of(2))
   wrong = Transfer(7, file_of(2, name: "plop.csv")).parity(0, code.every_slice)
-  expect state.answer(Request { tag: 0, upload: sent.key, parity: wrong }, today, 9) is :send(1, _)
+  expect state.request(sent.key, wrong) is :send(1, _)
   expect state.upload(sent) == :refused(:damaged)
   expect state.waiting.size() == 0 and state.has_no_uploads()
 
@@ -96,10 +147,22 @@ test "a file whose size is understated is refused, and isn't delivered cut short
 test "a file with too many blocks is refused before any is sent" {
   var state = State {}
   largest = UploadKey { crew: 7, digest: 1, block_count: 11_068 }
-  expect state.offer(UploadKey { ..largest, block_count: 11_069 }) == :refused(:too_large)
+  expect state.ask(UploadKey { ..largest, block_count: 11_069 }) == :refused(:too_large)
   expect state.has_no_uploads()
-  expect state.offer(largest) is :send(0, _)
+  expect state.ask(largest) is :send(0, _)
 }
+
+test "a late copy of a refused file's last block doesn't begin the file again" {
+  var state = State {}, packed = file_of(2).pack()
+  packed[1] = '.'
+  sent = Transfer.of_packed(7, packed)
+  expect state.upload(sent) == :refused(:bad_file)
+
+  _ = state.send(sent, 1, code.every_slice)
+  expect state.has_no_uploads()
+}
+
+// ## Places
 
 fn some_key(crew: Int, number: Int) -> UploadKey {
   UploadKey { crew: u16(crew), digest: u64(number), block_count: 1 }
@@ -108,16 +171,16 @@ fn some_key(crew: Int, number: Int) -> UploadKey {
 // Begins an upload with one slice, which is too little to decode.
 fn State.begin(edit self, key: UploadKey, now: Moment = today) -> Answer {
   slices = Slices { run: Run { first: 0, count: 1 }, bits: List.filled(48, u8(0)) }
-  @answer(Request { tag: 0, upload: key, parity: Parity { block: 0, slices } }, now, 9)
+  @request(key, Parity { block: 0, slices }, now)
 }
 
 test "a crew with 100 unfinished uploads has to finish one, but other crews don't" {
   var state = State {}
   sent = Transfer(7, file_of(1))
-  expect state.hear(sent, 0, Run { first: 0, count: 6 }) is :send(_, _)
+  expect state.send(sent, 0, Run { first: 0, count: 6 }) is :send(_, _)
   for i in 1..100 { expect state.begin(some_key(7, i)) is :send(_, _) }
 
-  expect state.offer(some_key(7, 100)) == :refused(:no_room)
+  expect state.ask(some_key(7, 100)) == :refused(:no_room)
   expect state.begin(some_key(7, 100)) == :refused(:no_room)
   expect state.begin(some_key(8, 100)) is :send(_, _)
   expect state.upload(sent) == :received
@@ -127,16 +190,16 @@ test "a crew with 100 unfinished uploads has to finish one, but other crews don'
 test "an upload is forgotten only when its place is needed, and it has been silent for 30 days" {
   var state = State {}
   quiet = Transfer(0, file_of(3))
-  _ = state.hear(quiet, 0, code.every_slice)
-  _ = state.hear(quiet, 1, Run { first: 0, count: 6 }, now: today + 2h)
+  _ = state.send(quiet, 0, code.every_slice)
+  _ = state.send(quiet, 1, Run { first: 0, count: 6 }, now: today + 2h)
   for i in 1..2_000 { _ = state.begin(some_key(i % 50, i), now: today + 3h) }
 
   newcomer = some_key(99, 0)
-  expect state.offer(newcomer, now: today - 24h * 365) == :refused(:no_room)
-  expect state.offer(newcomer, now: today + 24h * 30 + 1h) == :refused(:no_room)
-  expect state.offer(quiet.key, now: today + 24h * 365) == :send(1, Run { first: 6, count: 1 })
+  expect state.ask(newcomer, now: today - 24h * 365) == :refused(:no_room)
+  expect state.ask(newcomer, now: today + 24h * 30 + 1h) == :refused(:no_room)
+  expect state.ask(quiet.key, now: today + 24h * 365) == :send(1, Run { first: 6, count: 1 })
 
-  expect state.offer(newcomer, now: today + 24h * 30 + 2h) is :send(0, _)
+  expect state.ask(newcomer, now: today + 24h * 30 + 2h) is :send(0, _)
   expect state.uploads.has(quiet.key)
   expect state.begin(newcomer, now: today + 24h * 30 + 2h) is :send(0, _)
   expect state.uploads.size() == 2_000 and not state.uploads.has(quiet.key)
@@ -149,7 +212,7 @@ test "a crew at its own limit gives up its own abandoned upload, and not another
   _ = state.begin(some_key(8, 0), now: today - 24h * 90)
   for i in 0..100 { _ = state.begin(some_key(7, i)) }
 
-  expect state.offer(some_key(7, 100), now: today + 24h) == :refused(:no_room)
+  expect state.ask(some_key(7, 100), now: today + 24h) == :refused(:no_room)
   expect state.begin(some_key(7, 100), now: today + 24h * 30) is :send(0, _)
   expect state.uploads.has(some_key(8, 0)) and state.uploads.size() == 101
 }
@@ -160,21 +223,13 @@ test "a crew isn't shut out by files that it only asked about" {
   // The radio can't hear the replies, and its file grows between one try and the next.
   for trees in 1..=100 {
     file = Survey { name: "plot.csv", contents: copy "oak,41\n".repeat(trees).bytes }
-    _ = state.offer(Transfer(7, file).key)
+    _ = state.ask(Transfer(7, file).key)
   }
 
   expect state.upload(Transfer(7, file_of(2))) == :received
 }
 
-test "a late copy of a refused file's last block doesn't begin the file again" {
-  var state = State {}, packed = file_of(2).pack()
-  packed[1] = '.'
-  sent = Transfer.of_packed(7, packed)
-  expect state.upload(sent) == :refused(:bad_file)
-
-  _ = state.hear(sent, 1, code.every_slice)
-  expect state.has_no_uploads()
-}
+// ## Starts
 
 // What a radio saw of one block.
 data Sent { start: Int, total: Int = 0, packets: Int = 0 }
@@ -188,7 +243,7 @@ fn State.upload_in_noise(
   seed: Int = 1,
 ) -> List<Sent> {
   sent = Transfer(crew, file)
-  var rng = random.new(seed), blocks = List<Sent>(), answer = @offer(sent.key)
+  var rng = random.new(seed), blocks = List<Sent>(), answer = @ask(sent.key)
   while answer is :send(number, run) {
     if number == blocks.size { blocks.push(Sent { start: run.count }) }
     blocks[number].total += run.count
@@ -196,8 +251,7 @@ fn State.upload_in_noise(
 
     clean = sent.parity(number, run) else panic("the file has that block")
     slices = Slices { run, bits: forest.garble(clean.slices.bits, noise, edit rng) }
-    parity = Parity { block: number, slices }
-    answer = @answer(Request { tag: 0, upload: sent.key, parity }, today, 9)
+    answer = @request(sent.key, Parity { block: number, slices })
   }
 
   expect answer == :received and @waiting_file(sent.key) == file
@@ -236,11 +290,11 @@ test "however the least start changes, a first try isn't followed by a larger st
   turns: Turns,
 ) {
   sent = Transfer(7, file_of(13))
-  var state = State {}, answer = state.offer(sent.key), is_first_try = true
+  var state = State {}, answer = state.ask(sent.key), is_first_try = true
   for seed, turn in turns {
     :send(number, run) = answer else panic("the file has more blocks than there are turns")
-    parity = as_heard(sent, number, run, if turn.is_noisy { :noisy } else { :clear }, seed)
-    answer = state.answer(Request { tag: 0, upload: sent.key, parity }, today, turn.least)
+    air: Air = if turn.is_noisy { :noisy } else { :clear }
+    answer = state.send(sent, number, run, air, seed, least: turn.least)
 
     :send(next, asked) = answer else panic("the file has more blocks than there are turns")
     if is_first_try and next > number { expect asked.count <= run.count }
@@ -251,13 +305,12 @@ test "however the least start changes, a first try isn't followed by a larger st
 test "after a fade, what's asked for follows the crew's start as it is now" {
   var state = State {}
   sent = Transfer(7, file_of(2))
-  parity = as_heard(sent, 0, Run { first: 0, count: 12 }, :lost)
-  _ = state.answer(Request { tag: 0, upload: sent.key, parity }, today, 9)
-  expect state.hear(sent, 0, Run { first: 12, count: 7 }) == :send(0, Run { first: 19, count: 5 })
+  _ = state.send(sent, 0, Run { first: 0, count: 12 }, :lost)
+  expect state.send(sent, 0, Run { first: 12, count: 7 }) == :send(0, Run { first: 19, count: 5 })
 
   other = Transfer(7, file_of(2, name: "other.csv"))
-  expect state.hear(other, 0, Run { first: 0, count: 9 }) == :send(1, Run { first: 0, count: 9 })
-  expect state.offer(sent.key) == :send(0, Run { first: 19, count: 2 })
+  expect state.send(other, 0, Run { first: 0, count: 9 }) == :send(1, Run { first: 0, count: 9 })
+  expect state.ask(sent.key) == :send(0, Run { first: 19, count: 2 })
 }
 
 // ## Learning against a plain model
@@ -282,30 +335,6 @@ fn slices_taken(runs: [Run], faded: [Bool]) -> Int {
   }
 
   max(in_turn, numbers.size)
-}
-
-// How a packet is heard. A faint one has faded, but by so little that it may decode.
-table Air | has_faded: Bool {
-  clear   | false
-  noisy   | false
-  graded  | false
-  faint   | true
-  lost    | true
-}
-
-fn as_heard(sent: Transfer, number: u16, run: Run, air: Air, seed: Int = 1) -> Parity {
-  clean = sent.parity(number, run)?.slices.bits else panic("the file has that block")
-  var rng = random.new(seed)
-  bits = match air {
-    :clear => clean
-    :noisy => forest.garble(clean, 0.1, edit rng)
-    :graded => weights.grade(forest.garble(clean, 0.05, edit rng), _ => u8(rng.between(1, 7)))
-    :faint => weights.grade(clean, bit => if bit == 0 { 0 } else { 1 })
-    :lost => weights.grade(rng.bytes(clean.size), _ => 0)
-  }
-
-  form: weights.Form = if air is :clear | :noisy { :plain } else { :graded }
-  Parity { block: number, slices: Slices { run, form, bits } }
 }
 
 // A crew's start as its latest accepted block left it, and whether each block decoded at once.
@@ -342,7 +371,7 @@ test "whatever slices arrive, a start is learned from what each block took" (pac
   for seed, packet in packets {
     if has_option { least = packet.new_least else least }
     if runs.is_empty() {
-      expect state.answer(Request { tag: 0, upload: sent.key }, today, least)
+      expect state.ask(sent.key, least: least)
         == :send(number, Run { first: 0, count: crew.start(least, has_failed: false) })
     }
 
@@ -351,8 +380,7 @@ test "whatever slices arrive, a start is learned from what each block took" (pac
     runs.push(run)
     faded.push(packet.air.has_faded)
 
-    parity = as_heard(sent, number, run, packet.air, seed)
-    answer = state.answer(Request { tag: 0, upload: sent.key, parity }, today, least)
+    answer = state.send(sent, number, run, packet.air, seed, least: least)
     if answer is :send(asked, _) and asked == number {
       reached = slices_in_turn(runs)
       var count = (reached / 8).clamp(1, 7)
