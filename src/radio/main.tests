@@ -6,7 +6,7 @@ import server/scenarios {
 }
 import /share/wire { Request }
 import /src/main as server
-import /src/scenes/helpers { Sample, text_file }
+import /src/scenes/helpers { Sample, numbered_file, text_file }
 
 with scenarios
 
@@ -22,11 +22,16 @@ fn with_server(scene: fn()) {
   )
 }
 
-fn upload(crew: Int, noise: F64, options: Str = "") -> CommandResult {
-  arguments = "--to server:8090 --crew {crew} --noise {noise} --seed {crew} field/plot.csv"
+// Runs the radio in the crew's truck, on a file with that path and those contents.
+fn run_radio(crew: Int, options: Str, path: Str, contents: [u8]) -> CommandResult {
   truck = host("truck-{crew}")
-  truck.write_file("field/plot.csv", plot.contents)
-  truck.run_command("{arguments} {options}".trim(), program: "radio")
+  truck.write_file(path, contents)
+  truck.run_command("--crew {crew} {options} {path}", program: "radio")
+}
+
+fn upload(crew: Int, noise: F64, options: Str = "") -> CommandResult {
+  all_options = "--to server:8090 --noise {noise} --seed {crew} {options}"
+  run_radio(crew, all_options.trim(), "field/plot.csv", plot.contents)
 }
 
 test "a file crosses a clear link, and isn't sent a second time" {
@@ -102,6 +107,30 @@ test "a chance of fades that isn't from 0 to 1 is refused" {
   })
 }
 
+test "a radio won't send a file that's too large, or whose name isn't allowed" {
+  (name, size, reason) =
+    each(("big.csv", 4_194_305, "too large"), (".hidden", 400, "that name isn't allowed"))
+  with_server(() => {
+    result = run_radio(7, "--to server:8090", name, List.filled(size, u8(0)))
+    expect result.exit_code == 1 and result.stderr.contains(reason)
+  })
+}
+
+test "a radio says when its crew has too many unfinished uploads, and another crew's gets through" {
+  counted = List.filled_by(10_000, i => "{i + 1}\n").join("")
+  with_server(() => {
+    for number in 0..100 {
+      expect Sample(9, numbered_file(number)).send(0, 0, 1) is some(:send(0, _))
+    }
+
+    refused = run_radio(9, "--to server:8090", "plot.csv", counted)
+    expect refused.exit_code == 1
+    expect refused.stderr.contains("too many uploads are unfinished, so try again later")
+    expect run_radio(10, "--to server:8090", "plot.csv", counted).stdout
+      == "plot.csv was received: 130 blocks in 131 packets and 1185 slices, starting with 12 at first and 9 by the end\n"
+  })
+}
+
 // ## Radios that hear each other's replies
 
 // relay RADIOS
@@ -139,12 +168,7 @@ fn upload_together(crews: [CrewId], file: Survey) -> Relayed {
   since = checkpoint()
   relay = host("relay").start_command("{crews.size}", program: "relay")
   wait(1s)
-  results = tasks.map(crews, crew => {
-    truck = host("truck-{crew}")
-    truck.write_file(file.name, file.contents)
-    truck.run_command("--to relay:8091 --crew {crew} {file.name}", program: "radio")
-  })
-
+  results = tasks.map(crews, crew => run_radio(crew, "--to relay:8091", file.name, file.contents))
   relay.signal(:term)
   _ = relay.wait_for_exit(1s)
   Relayed { results, tags: since.output(on: host("relay")).lines().map(line => "{line}") }
