@@ -52,7 +52,7 @@ pub fn Form.vote(self, packet: [u8], bit: Size) -> i32 {
 
 // Whether the weights of a packet's bits average less than 1.
 pub fn Form.has_faded(self, packet: [u8]) -> Bool {
-  claim result == is_faded(self, packet)
+  claim result == has_faded(self, packet)
 
   bits = 8 * packet.size / @width
   var total = 0
@@ -65,7 +65,7 @@ pub fn Form.has_faded(self, packet: [u8]) -> Bool {
   total < bits
 }
 
-pub spec fn is_faded(form: Form, packet: [u8]) -> Bool {
+pub spec fn has_faded(form: Form, packet: [u8]) -> Bool {
   bits = 8 * packet.size / form.width
   total_weight(form, packet, bits) < bits
 }

@@ -18,6 +18,7 @@ pub type CrewId = u16
 pub type BlockCount = u16 where it >= 1
 
 // Names one file of one crew. It depends only on the file, so a radio that starts again resumes.
+// `block_count` is how many blocks the radio sends, padding and all.
 pub data UploadKey { crew: CrewId, digest: u64, block_count: BlockCount }
 pub UploadKey is Ordered
 

@@ -34,25 +34,25 @@ pub fn Start.for_new_block(self, least: StartCount) -> StartCount {
 pub fn Start.for_failed_block(self, least: StartCount) -> StartCount { max(@slices, least) }
 
 // Learns from a block that was accepted after that many attempts, with that many slices.
-pub fn Start.learn(edit self, attempts: Size, slices_used: Size, least: StartCount) {
+pub fn Start.learn(edit self, attempts: Size, slices_taken: Size, least: StartCount) {
   claim @streak == if attempts == 1 { old @streak + 1 } else { 0 }
 
   // However many blocks count as recent, a crew whose latest decoded at once doesn't start with
   // more than before, or with more than that block needed unless that's too few to correct with.
   claim if @streak > 0 {
-    @slices <= (old self).for_new_block(least) and @slices <= max(slices_used, 9)
+    @slices <= (old self).for_new_block(least) and @slices <= max(slices_taken, 9)
   }
 
   // A start comes down below the least start only to what has just decoded at once, and only a run
   // of first tries stays below it.
   claim @slices >= least
-    or (@streak > 0 and @slices == max(slices_used, 9))
+    or (@streak > 0 and @slices == max(slices_taken, 9))
     or (old @streak > 0 and @streak > 0 and @slices == old @slices)
 
   // A crew isn't left sending too much, or too little, and isn't sent past what it needed.
   claim if @streak >= 4 { @slices < old @slices or @slices <= least }
-  claim if attempts > 1 and slices_used > max(old @slices, least) {
-    (@slices > max(old @slices, least) or @slices == 24) and @slices <= slices_used
+  claim if attempts > 1 and slices_taken > max(old @slices, least) {
+    (@slices > max(old @slices, least) or @slices == 24) and @slices <= slices_taken
   }
 
   if attempts == 1 {
@@ -61,11 +61,11 @@ pub fn Start.learn(edit self, attempts: Size, slices_used: Size, least: StartCou
     lowered = if @streak >= recent_blocks and start > least { start - 1 } else { start }
 
     // The crew may have been asked under a lower least start, so what it sent outranks this one.
-    @slices = max(min(lowered, slices_used), fewest_slices)
+    @slices = max(min(lowered, slices_taken), fewest_slices)
   } else {
     start = @for_failed_block(least)
     @streak = 0
-    halfway = (start + slices_used).ceil_div(2)
+    halfway = (start + slices_taken).ceil_div(2)
     @slices = halfway.clamp(start, slice_count)
   }
 }

@@ -8,9 +8,9 @@ pub data Label { name: survey.Name, size: Size }
 
 fn Label.of_file(file: Survey) -> Label { Label { name: file.name, size: file.contents.size } }
 
-// How many blocks the file fills. Its key counts the blocks that were sent, which may be more, as
-// the first version allowed any amount of padding.
-fn Label.block_count(self) -> Size {
+// How many blocks the file fills. Go by this, and not by its key's `block_count`, which counts the
+// blocks that were sent. That may be more, as the first version allowed any amount of padding.
+fn Label.filled_blocks(self) -> Size {
   (survey.contents_offset(@name) + @size).ceil_div(block.payload_size)
 }
 
@@ -44,9 +44,9 @@ pub fn State.piece(self, key: UploadKey, number: Size) -> List<u8> {
   end_block = u16((start + size).ceil_div(block.payload_size))
   prove if label.size <= survey.max_size {
     payloads(self, key, end_block)
-      == payloads(self, key, u16(label.block_count()))[..379 * Int(end_block)]
+      == payloads(self, key, u16(label.filled_blocks()))[..379 * Int(end_block)]
   } by {
-    payloads_begin_alike(self, key, end_block, u16(label.block_count()))
+    payloads_begin_alike(self, key, end_block, u16(label.filled_blocks()))
   }
 
   skipped = start % block.payload_size
@@ -62,7 +62,7 @@ pub fn State.mark_delivered(edit self, key: UploadKey) {
   claim identical(self, State { ..old self, waiting: @waiting, blocks: @blocks })
   claim if is_valid(old self) { is_valid(self) }
 
-  @remove_blocks(key, u16(@label(key).block_count()))
+  @remove_blocks(key, u16(@label(key).filled_blocks()))
   @waiting.remove(key)
 }
 
@@ -74,7 +74,7 @@ pub fn State.move_old_blocks(edit self, key: UploadKey, first: u16, blocks: [Blo
   label = @old_outbox.read(key, Label.of_file) else panic("the file is in the old outbox")
   for i, each_block in blocks { @blocks.put((key, first + u16(i)), each_block) }
 
-  if first + blocks.size == label.block_count() {
+  if first + blocks.size == label.filled_blocks() {
     @waiting.put(key, label)
     @old_outbox.remove(key)
   }

@@ -12,12 +12,12 @@ test "a block is accepted once it has enough parity, and worse noise takes more"
   var rng = random.new(each(1..=3)), reception = Reception.new()
   sent = some_block(edit rng)
   var decoded = reception.attempt(through_forest(sent, Run { first: 0, count: 9 }, noise, edit rng))
-  while decoded is none and reception.slices <= most {
+  while decoded is none and reception.slices_in_turn <= most {
     decoded = reception.attempt(through_forest(sent, reception.more(12), noise, edit rng))
   }
 
   expect decoded == sent
-  expect fewest <= reception.slices <= most
+  expect fewest <= reception.slices_in_turn <= most
 }
 
 test "packets that each fail alone decode together, in any order" {

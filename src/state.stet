@@ -21,7 +21,8 @@ const max_uploads_per_crew = 100
 const abandoned_after = 24h * 30
 
 // A file that's on its way. It begins with its first parity, and its blocks are accepted in order.
-data Upload { next_block: u16 = 0, last_heard: Moment }
+data Upload { wanted_block: u16 = 0, last_heard: Moment }
+Upload is store.Row { wanted_block as "next_block" }
 
 // Where a new upload can go.
 type Place = free | abandoned_by(UploadKey)
@@ -94,7 +95,7 @@ pub fn State.answer(edit self, request: Request, now: Moment, least_start: Start
   }
 
   // The reply names the block that the upload has reached.
-  claim if result is :send(number, _) { number == accepted_count(self, request.upload) }
+  claim if result is :send(number, _) { number == wanted_block(self, request.upload) }
 
   // Without parity for that block, a request changes nothing, and is asked for it.
   claim if is_valid(old self) and wanted_parity(old self, request) is none {
@@ -108,7 +109,7 @@ pub fn State.answer(edit self, request: Request, now: Moment, least_start: Start
       and is_admitted(old self, request.upload, result)
       and wanted_parity(old self, request) is some(heard) {
     key = request.upload
-    number = accepted_count(old self, key)
+    number = wanted_block(old self, key)
     decoded = decode_with(old self, key, heard)
     if not checksum.passes(decoded) {
       result is :send(asked, _) and asked == number and has_added(self, old self, key, heard)
@@ -165,13 +166,13 @@ pub fn State.answer(edit self, request: Request, now: Moment, least_start: Start
   // including any in this request. That count is saved for the next request to go on from.
   claim if result is :send(number, run)
       and is_valid(old self)
-      and number == accepted_count(old self, request.upload) {
+      and number == wanted_block(old self, request.upload) {
     in_turn = match wanted_parity(old self, request) {
-      some(heard) => in_turn_with(old self, request.upload, heard)
-      none => in_turn_count(old self, request.upload)
+      some(heard) => slices_in_turn_with(old self, request.upload, heard)
+      none => slices_in_turn(old self, request.upload)
     }
 
-    run.first == in_turn % 24 and in_turn_count(self, request.upload) == in_turn
+    run.first == in_turn % 24 and slices_in_turn(self, request.upload) == in_turn
   }
 
   // A block that has failed is asked for one more slice, or for up to an eighth more, and always
@@ -179,24 +180,24 @@ pub fn State.answer(edit self, request: Request, now: Moment, least_start: Start
   // crew's start or of the least start, if that's more.
   claim if result is :send(_, run) and @receptions.row(request.upload) is some(failed) {
     start = max(start_slices(self, request.upload.crew, least_start), least_start)
-    rest = start - failed.slices_used()
+    rest = start - failed.slices_taken()
     run.count < 8
       and (run.count == 1
-        or 8 * run.count <= failed.slices
-        or (failed.has_faded and run.count <= rest))
-      and (not failed.has_faded or run.count >= min(rest, 7))
+        or 8 * run.count <= failed.slices_in_turn
+        or (failed.had_faded_packet and run.count <= rest))
+      and (not failed.had_faded_packet or run.count >= min(rest, 7))
   }
 
   // A block is marked as faded by a faded packet of its own, which adds nothing to what it took.
   claim if result is :send(number, _)
       and is_valid(old self)
-      and number == accepted_count(old self, request.upload)
+      and number == wanted_block(old self, request.upload)
       and wanted_parity(old self, request) is some(heard) {
     key = request.upload
-    if weights.is_faded(heard.form, heard.bits) {
-      has_faded(self, key) and used_count(self, key) == used_count(old self, key)
+    if weights.has_faded(heard.form, heard.bits) {
+      had_faded_packet(self, key) and slices_taken(self, key) == slices_taken(old self, key)
     } else {
-      has_faded(self, key) == has_faded(old self, key)
+      had_faded_packet(self, key) == had_faded_packet(old self, key)
     }
   }
 
@@ -301,7 +302,7 @@ pub fn State.answer(edit self, request: Request, now: Moment, least_start: Start
   }
 
   // Parity for any other block is a late copy, or else it wasn't asked for.
-  if request.parity is some(parity) and parity.block == @next_block(key) {
+  if request.parity is some(parity) and parity.block == @wanted_block(key) {
     _ = @uploads.update(key, upload => { upload.last_heard = now })
     if @attempt(key, parity.slices) is some(decoded) {
       // Neither beginning the upload nor the attempt has changed what the claims start from.
@@ -311,8 +312,8 @@ pub fn State.answer(edit self, request: Request, now: Moment, least_start: Start
   }
 
   // allow(slow-guard): its `require` looks up one row in memory.
-  if @next_block(key) == key.block_count { return @finish(key, now) }
-  :send(@next_block(key), @wanted_slices(key, least_start))
+  if @wanted_block(key) == key.block_count { return @finish(key, now) }
+  :send(@wanted_block(key), @wanted_slices(key, least_start))
 }
 
 // Returns none if the crew can't begin another upload. A free place comes before an abandoned one,
@@ -347,8 +348,8 @@ fn State.vacate(edit self, place: Place) {
   if place is :abandoned_by(key) { @forget(key) }
 }
 
-fn State.next_block(self, key: UploadKey) -> u16 {
-  @uploads.get(key)?.next_block else panic("the upload has begun")
+fn State.wanted_block(self, key: UploadKey) -> u16 {
+  @uploads.get(key)?.wanted_block else panic("the upload has begun")
 }
 
 fn State.wanted_slices(self, key: UploadKey, least_start: StartCount) -> Run {
@@ -367,13 +368,14 @@ fn State.attempt(edit self, key: UploadKey, heard: Slices) -> Block? {
   claim (result is not none) == checksum.passes(decode_with(old self, key, heard))
   claim if result is some(accepted) { accepted.bytes == decode_with(old self, key, heard) }
   claim attempt_count(self, key) == attempt_count(old self, key) + 1
-  claim in_turn_count(self, key) == in_turn_with(old self, key, heard)
-  claim if (old @receptions).row(key) is none { used_count(self, key) <= heard.run.count }
-  claim if weights.is_faded(heard.form, heard.bits)
+  claim slices_in_turn(self, key) == slices_in_turn_with(old self, key, heard)
+  claim if (old @receptions).row(key) is none { slices_taken(self, key) <= heard.run.count }
+  claim if weights.has_faded(heard.form, heard.bits)
       and (result is none or attempt_count(old self, key) > 0) {
-    has_faded(self, key) and used_count(self, key) == used_count(old self, key)
+    had_faded_packet(self, key) and slices_taken(self, key) == slices_taken(old self, key)
   } else {
-    has_faded(self, key) == has_faded(old self, key) and used_count(self, key) >= heard.run.count
+    had_faded_packet(self, key) == had_faded_packet(old self, key)
+      and slices_taken(self, key) >= heard.run.count
   }
 
   var reception = @receptions.get(key) else Reception.new()
@@ -393,40 +395,40 @@ fn State.accept(edit self, key: UploadKey, take decoded: Block, least_start: Sta
   })
 
   claim leaves_others(self, old self, key) and @receptions.row(key) is none
-  claim @blocks.differs_only_at(old @blocks, (key, accepted_count(old self, key)))
+  claim @blocks.differs_only_at(old @blocks, (key, wanted_block(old self, key)))
   claim (old @uploads).row(key) is some(was)
     and @uploads.row(key) is some(upload)
-    and upload.next_block == was.next_block + 1
+    and upload.wanted_block == was.wanted_block + 1
     and upload.last_heard == was.last_heard
-    and (old @blocks).row((key, was.next_block)) is none
-    and @blocks.row((key, was.next_block))?.bytes == decoded.bytes
+    and (old @blocks).row((key, was.wanted_block)) is none
+    and @blocks.row((key, was.wanted_block))?.bytes == decoded.bytes
 
   claim @starts.differs_only_at(old @starts, key.crew)
   claim is_on_streak(self, key.crew) == (attempt_count(old self, key) == 1)
   spec before = start_slices(old self, key.crew, least_start)
   claim if attempt_count(old self, key) == 1 {
     after = start_slices(self, key.crew, least_start)
-    min(before - 1, used_count(old self, key)) <= after <= before
-      and min(min(before, least_start), used_count(old self, key)) <= after
-      and after <= max(used_count(old self, key), 9)
+    min(before - 1, slices_taken(old self, key)) <= after <= before
+      and min(min(before, least_start), slices_taken(old self, key)) <= after
+      and after <= max(slices_taken(old self, key), 9)
   } else {
     start_slices(self, key.crew, least_start) >= before
   }
 
   reception = @receptions.get(key) else panic("a block is decoded from its reception")
   var start = @start_of(key.crew)
-  start.learn(reception.attempts, reception.slices_used(), least_start)
+  start.learn(reception.attempts, reception.slices_taken(), least_start)
   @starts.put(key.crew, start)
 
-  number = @next_block(key)
+  number = @wanted_block(key)
   @blocks.insert((key, number), decoded)
-  _ = @uploads.update(key, upload => { upload.next_block += 1 })
+  _ = @uploads.update(key, upload => { upload.wanted_block += 1 })
   @receptions.remove(key)
 }
 
 // Ends an upload that has all of its blocks. They stay where they are if the file is received.
 fn State.finish(edit self, key: UploadKey, now: Moment) -> Answer {
-  require @next_block(key) == key.block_count
+  require @wanted_block(key) == key.block_count
   claim result is :received | :refused(:damaged | :bad_file)
   claim leaves_others(self, old self, key) and @uploads.row(key) is none
   claim identical(@starts, old @starts) and identical(@old_outbox, old @old_outbox)
@@ -488,7 +490,7 @@ fn State.forget(edit self, key: UploadKey) {
 
   claim is_forgotten(self, old self, key) and leaves_others(self, old self, key)
 
-  @remove_blocks(key, @next_block(key))
+  @remove_blocks(key, @wanted_block(key))
   @receptions.remove(key)
   @uploads.remove(key)
 }

@@ -315,22 +315,25 @@ test "after a fade, what's asked for follows the crew's start as it is now" {
 
 // ## Learning against a plain model
 
+// The packets that a block has had, and which of them faded.
+data Tries { runs: List<Run> = [], faded: List<Bool> = [] }
+
 // How far the runs get through the slices, if only those that go on from there are counted.
-fn slices_in_turn(runs: [Run]) -> Int {
-  var count = 0
-  for run in runs {
-    if run.first == count % 24 { count += run.count }
+fn Tries.slices_in_turn(self) -> Int {
+  var total = 0
+  for run in @runs {
+    if run.first == total % 24 { total += run.count }
   }
 
-  count
+  total
 }
 
-// `faded` says which of the runs to leave out.
-fn slices_taken(runs: [Run], faded: [Bool]) -> Int {
+fn Tries.slices_taken(self) -> Int {
   var in_turn = 0, numbers = Set<Int>()
-  for at, run in runs {
-    if faded[at] { continue }
-    if run.first == slices_in_turn(runs[..at]) % 24 { in_turn += run.count }
+  for at, run in @runs {
+    if @faded[at] { continue }
+    earlier = Tries { runs: copy @runs[..at] }
+    if run.first == earlier.slices_in_turn() % 24 { in_turn += run.count }
     numbers.extend(List.filled_by(run.count, i => (run.first + i) % 24))
   }
 
@@ -367,34 +370,35 @@ test "whatever slices arrive, a start is learned from what each block took" (pac
   has_option = each(false, true)
   sent = Transfer(7, file_of(17))
   var state = State {}, crew = Crew {}, least: StartCount = 9
-  var number: u16 = 0, runs = List<Run>(), faded = List<Bool>()
+  var number: u16 = 0, tries = Tries {}
   for seed, packet in packets {
     if has_option { least = packet.new_least else least }
-    if runs.is_empty() {
+    if tries.runs.is_empty() {
       expect state.ask(sent.key, least: least)
         == :send(number, Run { first: 0, count: crew.start(least, has_failed: false) })
     }
 
-    first = if packet.is_in_turn { slices_in_turn(runs) % 24 } else { packet.run.first }
+    first = if packet.is_in_turn { tries.slices_in_turn() % 24 } else { packet.run.first }
+
     run = Run { ..packet.run, first }
-    runs.push(run)
-    faded.push(packet.air.has_faded)
+    tries.runs.push(run)
+    tries.faded.push(packet.air.has_faded)
 
     answer = state.send(sent, number, run, packet.air, seed, least: least)
     if answer is :send(asked, _) and asked == number {
-      reached = slices_in_turn(runs)
+      reached = tries.slices_in_turn()
       var count = (reached / 8).clamp(1, 7)
-      if faded.has(true) {
-        rest = crew.start(least, has_failed: true) - slices_taken(runs, faded)
+      if tries.faded.has(true) {
+        rest = crew.start(least, has_failed: true) - tries.slices_taken()
         count = min(max(count, rest), 7)
       }
 
       expect answer == :send(number, Run { first: reached % 24, count })
     } else {
-      crew.learn(runs.size, slices_taken(runs, if runs.size == 1 { [false] } else { faded }), least)
+      if tries.runs.size == 1 { tries.faded = [false] }
+      crew.learn(tries.runs.size, tries.slices_taken(), least)
       number += 1
-      runs.clear()
-      faded.clear()
+      tries = Tries {}
       expect answer == :send(number, Run { first: 0, count: crew.start(least, has_failed: false) })
     }
   }

@@ -7,7 +7,7 @@ part of state
 pub spec fn is_valid(state: State) -> Bool {
   every key: UploadKey { has_valid_rows(state, key) } and every key: UploadKey {
     every number: u16 {
-      (state.blocks.row((key, number)) is not none) == (number < kept_count(state, key))
+      (state.blocks.row((key, number)) is not none) == (number < kept_blocks(state, key))
     }
   }
 }
@@ -17,7 +17,7 @@ pub proof fn new_state_is_valid() { claim is_valid(State {}) }
 spec fn has_valid_rows(state: State, key: UploadKey) -> Bool {
   if state.old_outbox.row(key) is not none { return false }
   if state.uploads.row(key) is some(upload) {
-    upload.next_block < key.block_count <= survey.max_blocks
+    upload.wanted_block < key.block_count <= survey.max_blocks
       and state.receptions.row(key)?.attempts != 0
       and state.receipts.row(key) is none
       and state.waiting.row(key) is none
@@ -27,12 +27,13 @@ spec fn has_valid_rows(state: State, key: UploadKey) -> Bool {
   }
 }
 
-spec fn accepted_count(state: State, key: UploadKey) -> u16 {
-  state.uploads.row(key)?.next_block else 0
+// The block that the server wants next, which is also how many it has accepted.
+spec fn wanted_block(state: State, key: UploadKey) -> u16 {
+  state.uploads.row(key)?.wanted_block else 0
 }
 
-spec fn kept_count(state: State, key: UploadKey) -> Int {
-  state.waiting.row(key)?.block_count() else accepted_count(state, key)
+spec fn kept_blocks(state: State, key: UploadKey) -> Int {
+  state.waiting.row(key)?.filled_blocks() else wanted_block(state, key)
 }
 
 // ## What a request finds
@@ -57,7 +58,7 @@ spec fn is_admitted(before: State, key: UploadKey, answer: Answer) -> Bool {
 // The request's slices, if they're for the first block that hasn't been accepted.
 spec fn wanted_parity(state: State, request: Request) -> Slices? {
   parity = try request.parity
-  if parity.block == accepted_count(state, request.upload) { parity.slices } else { none }
+  if parity.block == wanted_block(state, request.upload) { parity.slices } else { none }
 }
 
 // The request's slices are for the wanted block, and with them it passes its checksum.
@@ -96,27 +97,27 @@ spec fn keeps_blocks(after: State, before: State, key: UploadKey) -> Bool {
 // it ends, which is at its last block unless it was abandoned.
 spec fn keeps_progress(after: State, before: State, key: UploadKey, now: Moment) -> Bool {
   if not has_begun(before, key) or is_untouched(after, before, key) { return true }
-  number = accepted_count(before, key)
+  number = wanted_block(before, key)
   if not has_begun(after, key) {
     return number + 1 == key.block_count or is_abandoned(before, key, now)
   }
 
   if not keeps_blocks(after, before, key) { return false }
-  accepted_count(after, key) == number + 1
-    or (accepted_count(after, key) == number
+  wanted_block(after, key) == number + 1
+    or (wanted_block(after, key) == number
       and any heard: Slices { has_added(after, before, key, heard) })
 }
 
 // An upload takes a place only if it has something to keep there.
 spec fn earns_place(after: State, before: State, key: UploadKey) -> Bool {
   if has_begun(before, key) or not has_begun(after, key) { return true }
-  accepted_count(after, key) > 0 or after.receptions.row(key) is not none
+  wanted_block(after, key) > 0 or after.receptions.row(key) is not none
 }
 
 spec fn is_forgotten(after: State, before: State, key: UploadKey) -> Bool {
   after.uploads.row(key) is none and after.receptions.row(key) is none and every number: u16 {
     after.blocks.row((key, number)) is none
-      or (number >= accepted_count(before, key) and before.blocks.row((key, number)) is not none)
+      or (number >= wanted_block(before, key) and before.blocks.row((key, number)) is not none)
   }
 }
 
@@ -125,9 +126,9 @@ pub spec fn bears_out(after: State, before: State, request: Request, answer: Ans
   key = request.upload
   if answer is :received { return after.receipts.row(key) is not none }
   :send(number, _) = answer else return true
-  if number != accepted_count(after, key) { return false }
+  if number != wanted_block(after, key) { return false }
   heard = wanted_parity(before, request) else return true
-  number > accepted_count(before, key) or has_added(after, before, key, heard)
+  number > wanted_block(before, key) or has_added(after, before, key, heard)
 }
 
 // ## Parity and starts
@@ -137,22 +138,22 @@ spec fn attempt_count(state: State, key: UploadKey) -> Int {
 }
 
 // How many slices of the wanted block have come in turn.
-spec fn in_turn_count(state: State, key: UploadKey) -> Int {
-  state.receptions.row(key)?.slices else 0
+spec fn slices_in_turn(state: State, key: UploadKey) -> Int {
+  state.receptions.row(key)?.slices_in_turn else 0
 }
 
 // The same once these slices have come too. They're in turn if they begin where the others ended.
-spec fn in_turn_with(state: State, key: UploadKey, heard: Slices) -> Int {
-  earlier = in_turn_count(state, key)
+spec fn slices_in_turn_with(state: State, key: UploadKey, heard: Slices) -> Int {
+  earlier = slices_in_turn(state, key)
   if heard.run.first == earlier % 24 { earlier + heard.run.count } else { earlier }
 }
 
-spec fn used_count(state: State, key: UploadKey) -> Int {
-  state.receptions.row(key)?.slices_used() else 0
+spec fn slices_taken(state: State, key: UploadKey) -> Int {
+  state.receptions.row(key)?.slices_taken() else 0
 }
 
-spec fn has_faded(state: State, key: UploadKey) -> Bool {
-  state.receptions.row(key)?.has_faded else false
+spec fn had_faded_packet(state: State, key: UploadKey) -> Bool {
+  state.receptions.row(key)?.had_faded_packet else false
 }
 
 // The crew's latest accepted block decoded on the first try.
@@ -167,7 +168,7 @@ spec fn start_slices(state: State, crew: CrewId, least: StartCount) -> Int {
 }
 
 spec fn is_wanted(state: State, key: UploadKey, number: u16) -> Bool {
-  state.uploads.row(key) is some(upload) and upload.next_block == number
+  state.uploads.row(key) is some(upload) and upload.wanted_block == number
 }
 
 spec fn is_abandoned(state: State, key: UploadKey, now: Moment) -> Bool {
@@ -195,7 +196,7 @@ fn decode_together(earlier: Reception?, heard: Slices) -> List<u8> {
 
 // As much of a packed file as has been accepted.
 spec fn accepted_bytes(state: State, key: UploadKey) -> [u8] {
-  payloads(state, key, accepted_count(state, key))
+  payloads(state, key, wanted_block(state, key))
 }
 
 spec fn payloads(state: State, key: UploadKey, count: u16) -> [u8] {
@@ -229,7 +230,7 @@ pub spec fn is_waiting(state: State, key: UploadKey, file: Survey) -> Bool {
   state.waiting.row(key) is some(label)
     and label.name == file.name
     and label.size == file.contents.size
-    and payloads(state, key, u16(label.block_count())) == survey.packing(file)
+    and payloads(state, key, u16(label.filled_blocks())) == survey.packing(file)
 }
 
 // `answer` is the right end for an upload whose blocks held the bytes `sent`.

@@ -15,18 +15,18 @@ import ./helpers { Sample, lose_power_and_restart, plot, with_server }
 with scenarios
 
 // What a server would know of an upload if it kept every packet, and decoded from them afresh.
-data Model { next_block: u16 = 0, packets: List<Parity> = [] }
+data Model { wanted_block: u16 = 0, packets: List<Parity> = [] }
 
 fn Model.hear(edit self, parity: Parity) {
-  if parity.block != @next_block { return }
+  if parity.block != @wanted_block { return }
   @packets.push(parity)
   var votes = Votes.new(383)
   for packet in @packets {
     heard = packet.slices
-    if packet.block == @next_block { votes.add(heard.run, heard.form, heard.bits) }
+    if packet.block == @wanted_block { votes.add(heard.run, heard.form, heard.bits) }
   }
 
-  if checksum.passes(viterbi.decode(votes)) { @next_block += 1 }
+  if checksum.passes(viterbi.decode(votes)) { @wanted_block += 1 }
 }
 
 // Two of these share a crew, and two share a file.
@@ -61,10 +61,10 @@ fn Packet.as_heard(self, edit rng: random.Rng) -> Parity {
 fn Model.compare(edit self, sender: Sender, parity: Parity?) {
   answer = sender.sample().request(parity)
   if parity is some(heard) { @hear(heard) }
-  if @next_block == 2 {
+  if @wanted_block == 2 {
     expect answer == :received
   } else {
-    expect answer is some(:send(number, _)) and number == @next_block
+    expect answer is some(:send(number, _)) and number == @wanted_block
   }
 }
 
@@ -84,7 +84,7 @@ test "uploads that are mixed with each other and with power failures agree with 
 
     // Whatever came before, every file can still be finished.
     for sender in Sender.all {
-      expect sender.sample().is_delivered() == (models[Int(sender)].next_block == 2)
+      expect sender.sample().is_delivered() == (models[Int(sender)].wanted_block == 2)
       expect sender.sample().upload() == :received
       expect sender.sample().is_delivered()
     }
