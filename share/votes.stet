@@ -3,7 +3,7 @@
 // sent stays at 0.
 import server/store
 import ./code { Run, slice_count }
-import ./weights { Form, plain_weight }
+import ./weights { Form }
 
 // There's a tally for each bit of slice 0, then for each of slice 1, and so on.
 pub type Votes { pub readonly tallies: List<i32> }
@@ -18,15 +18,13 @@ pub fn Votes.new(message_size: Size) -> Votes {
   Votes { tallies: List.filled(slice_count * code.bits_per_slice(message_size), i32(0)) }
 }
 
-pub fn Votes.bits_per_slice(self) -> Size { @tallies.size / slice_count }
+pub fn Votes.of(take tallies: List<i32>) -> Votes {
+  require tallies.size >= slice_count and tallies.size % slice_count == 0
 
-// Turns votes of +1 and -1 into those of plain bits.
-pub fn Votes.weighted(self) -> Votes {
-  claim result.tallies.size == @tallies.size
-  claim every position, tally in result.tallies { tally == 4 * @tallies[position] }
-
-  Votes { tallies: @tallies.map(tally => i32(plain_weight) * tally) }
+  Votes { tallies }
 }
+
+pub fn Votes.bits_per_slice(self) -> Size { @tallies.size / slice_count }
 
 // Where the bit for one of `size` tallies comes in a packet that begins with the run's first slice.
 pub spec fn place_in_packet(run: Run, size: Int, position: Int) -> Int {

@@ -15,11 +15,10 @@ import ./courier
 import ./learning { StartCount }
 import ./state { State, database }
 import ./talk
-import ./upgrade
 
 // Each block that the server accepts came with its own checksum. It makes checksums only for files
-// that an earlier version had already received.
-claim never uses Block.seal except [upgrade.move_old_files]
+// that were already waiting in old data.
+claim never uses Block.seal except [state.move_old_files]
 
 // Only its delivery takes a file out of the outbox.
 claim never uses State.mark_delivered except [courier.deliver]
@@ -29,7 +28,7 @@ claim never uses State.mark_delivered except [courier.deliver]
 claim never uses saved_state.Database.change except [
   talk.save_request,
   courier.mark_delivered,
-  upgrade.move_old_files,
+  state.move_old_files,
 ]
 
 // Every reply is one that the claims on handle_datagram cover.
@@ -79,7 +78,7 @@ pub fn main() {
   _serving = serving.begin()
   with saved_state.Store = saved_state_disk.open_in(database, data) {
     database.upkeep().run(() => {
-      upgrade.move_old_files()
+      state.move_old_files()
       serve_until_stopped(options.listen, out, options.least_start)
     })
   }

@@ -9,7 +9,7 @@ pub data Label { name: survey.Name, size: Size }
 fn Label.of_file(file: Survey) -> Label { Label { name: file.name, size: file.contents.size } }
 
 // How many blocks the file fills. Go by this, and not by its key's `block_count`, which counts the
-// blocks that were sent. That may be more, as the first version allowed any amount of padding.
+// blocks that were sent. In old data that may be more (see upgrade/README.md).
 fn Label.filled_blocks(self) -> Size {
   (survey.contents_offset(@name) + @size).ceil_div(block.payload_size)
 }
@@ -64,18 +64,4 @@ pub fn State.mark_delivered(edit self, key: UploadKey) {
 
   @remove_blocks(key, u16(@label(key).filled_blocks()))
   @waiting.remove(key)
-}
-
-// Saves the next blocks of a file in the old outbox. With its last, the file moves to the new one.
-pub fn State.move_old_blocks(edit self, key: UploadKey, first: u16, blocks: [Block]) {
-  // The other claims start from a valid state, which has nothing to move.
-  claim not is_valid(old self)
-
-  label = @old_outbox.read(key, Label.of_file) else panic("the file is in the old outbox")
-  for i, each_block in blocks { @blocks.put((key, first + u16(i)), each_block) }
-
-  if first + blocks.size == label.filled_blocks() {
-    @waiting.put(key, label)
-    @old_outbox.remove(key)
-  }
 }

@@ -1,4 +1,6 @@
 // The attempts at one block that hasn't been accepted yet.
+part upgrade/unweighted_bits
+
 import server/store
 import /share/block { Block, Slices }
 import /share/checksum
@@ -10,6 +12,7 @@ import ./learning { StartCount }
 
 const max_extra_slices = 7  // Eight are the size of a block.
 
+// It's saved, by the line in upgrade/unweighted_bits.stet.
 pub type Reception {
   pub readonly votes: Votes,
   pub readonly attempts: Size = 0,
@@ -25,35 +28,6 @@ pub type Reception {
   pub readonly had_faded_packet: Bool = false,
   pub readonly faded_slices_in_turn: Size = 0,
 } where votes.bits_per_slice() == block.size + 1
-
-pub Reception is store.Row {
-  version = 2
-  slices_in_turn as "slices"
-  had_faded_packet as "has_faded"
-  faded_slices_in_turn as "faded_slices"
-
-  fn upgrade(take old: UnweightedReception) -> Reception {
-    Reception {
-      votes: old.votes.weighted(),
-      attempts: old.attempts,
-      slices_in_turn: old.slices,
-      arrived: old.arrived,
-    }
-  }
-}
-
-// An earlier version saved these, in which each vote was +1 or -1. To reach the bound on a tally
-// would have taken 500 million packets for one block.
-type UnweightedReception {
-  votes: Votes,
-  attempts: Size = 0,
-  slices: Size = 0,
-  arrived: Set<SliceNumber> = Set(),
-}
-  where votes.bits_per_slice() == block.size + 1,
-    every tally in votes.tallies { -500_000_000 <= tally <= 500_000_000 }
-
-pub UnweightedReception is store.Row
 
 pub fn Reception.new() -> Reception {
   claim result.attempts == 0 and result.slices_in_turn == 0 and result.arrived.is_empty()

@@ -1,6 +1,7 @@
 // What the server has saved, and how each request changes it.
-part outbox, terms
+part outbox, terms, upgrade/whole_files
 
+import server/rules
 import server/saved_state
 import server/store
 import /share/block { Block, Slices }
@@ -43,8 +44,8 @@ pub type State {
   // The outbox, of finished files that have yet to be delivered. Their contents are in `blocks`.
   pub readonly waiting: store.Table<UploadKey, Label> = store.Table(),
 
-  // An earlier version kept waiting files here, whole. upgrade.stet empties it at startup.
-  pub readonly old_outbox: store.Table<UploadKey, Survey> = store.Table(),
+  // Only old data has anything here, and it's emptied at startup. See upgrade/README.md.
+  old_outbox: store.Table<UploadKey, Survey> = store.Table(),
 
   // These are kept for good, so that a radio that missed the last reply doesn't send its file
   // again.

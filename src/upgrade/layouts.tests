@@ -1,4 +1,4 @@
-// The server on data from an earlier version.
+// The server on old data. README.md here says what each layout is, and what each folder holds.
 import random
 import server/rules
 import server/saved_state
@@ -8,20 +8,18 @@ import server/store
 import /share/code { Run }
 import /share/survey { Survey }
 import /share/wire { Answer, UploadKey }
-import ./main as server
-import ./scenes/helpers {
+import /src/main as server
+import /src/scenes/helpers {
   Sample, arguments, ff_csv, lose_power_and_restart, numbered_file, odd_csv, padded_files, ridge,
   two_csv,
 }
 
 with scenarios
 
-// The server wrote this folder when it kept each waiting file in one row. `old_csv` is waiting for
-// crew 7, whose `numbered_file(0)` has had slices 0 to 5 of its only block.
-const old_data = embed "../test/old-data/"
-
-const old_csv =
-  Sample(7, Survey { name: "old.csv", contents: List.filled_by(30_000, i => u8.wrap(i / 7)) })
+const layout_1 = embed "../../test/old-data/layout-1/"
+const layout_1_reopened = embed "../../test/old-data/layout-1-reopened/"
+const layout_2 = embed "../../test/old-data/layout-2/"
+const layout_4 = embed "../../test/old-data/layout-4/"
 
 // The scene has to start the server.
 fn with_data(folder: [(Str, [u8])], scene: fn()) {
@@ -30,39 +28,7 @@ fn with_data(folder: [(Str, [u8])], scene: fn()) {
   scenarios.run(server.main, autostart: false, settings: arguments, files: files, scene)
 }
 
-test "an earlier version's waiting file is delivered, and its half-heard block is finished" {
-  with_data(old_data, () => {
-    start([])
-    expect old_csv.is_delivered()
-    expect old_csv.ask() == :received
-
-    half = Sample(7, numbered_file(0))
-    expect half.ask() == :send(0, Run { first: 6, count: 1 })
-    expect half.send(0, 6, 6) == :received
-    expect half.is_delivered()
-  })
-}
-
-test "whatever fails in the first start on an earlier version's data, its file is delivered" {
-  with_data(old_data, () => {
-    simulate(() => {
-      start([])
-      wait(1s)
-    })
-
-    power_loss()
-    expect read_file_bytes(old_csv.path()) is none or old_csv.is_delivered()
-
-    start([])
-    expect old_csv.is_delivered()
-  })
-}
-
-// The first version (950ea1d) wrote this folder, with all of `padded_files` waiting.
-const padded_data = embed "../test/padded-data/"
-
-// This is the same folder after two starts of a later version (4480181), which delivered `ff_csv`.
-const reopened_data = embed "../test/reopened-data/"
+// ## Layout 1, which the first version wrote
 
 // The office collects the padded files, and neither a restart nor a radio brings one back.
 fn expect_none_comes_back() {
@@ -77,7 +43,7 @@ fn expect_none_comes_back() {
 }
 
 test "the first version's waiting files are delivered once, however they were padded" {
-  with_data(padded_data, () => {
+  with_data(layout_1, () => {
     start([])
     for sample in padded_files { expect sample.is_delivered() }
 
@@ -86,7 +52,7 @@ test "the first version's waiting files are delivered once, however they were pa
 }
 
 test "padded files that a later version left behind are delivered once" {
-  with_data(reopened_data, () => {
+  with_data(layout_1_reopened, () => {
     start([])
     expect odd_csv.is_delivered() and two_csv.is_delivered() and not ff_csv.is_delivered()
     expect_none_comes_back()
@@ -156,12 +122,43 @@ test "any file that the first version could acknowledge is delivered as sent" (s
   )
 }
 
-// The server wrote this folder before bits had weights. `ridge` has had slices 0 to 11 of
-// block 0, with every bit flipped.
-const ungraded_data = embed "../test/ungraded-data/"
+// ## Layout 2, in which a waiting file is one row
+
+const old_csv =
+  Sample(7, Survey { name: "old.csv", contents: List.filled_by(30_000, i => u8.wrap(i / 7)) })
+
+test "an earlier version's waiting file is delivered, and its half-heard block is finished" {
+  with_data(layout_2, () => {
+    start([])
+    expect old_csv.is_delivered()
+    expect old_csv.ask() == :received
+
+    half = Sample(7, numbered_file(0))
+    expect half.ask() == :send(0, Run { first: 6, count: 1 })
+    expect half.send(0, 6, 6) == :received
+    expect half.is_delivered()
+  })
+}
+
+test "whatever fails in the first start on an earlier version's data, its file is delivered" {
+  with_data(layout_2, () => {
+    simulate(() => {
+      start([])
+      wait(1s)
+    })
+
+    power_loss()
+    expect read_file_bytes(old_csv.path()) is none or old_csv.is_delivered()
+
+    start([])
+    expect old_csv.is_delivered()
+  })
+}
+
+// ## Layout 4, in which bits have no weights
 
 test "a bit that an earlier version saved weighs the same as a plain one" {
-  with_data(ungraded_data, () => {
+  with_data(layout_4, () => {
     start([])
     expect ridge.send(0, 0, 12) == :send(0, Run { first: 12, count: 1 })
 
@@ -176,7 +173,7 @@ test "a bit that an earlier version saved is outvoted by one of weight 5, and no
     (5, Answer.send(1, Run { first: 0, count: 12 })),
     (3, Answer.send(0, Run { first: 12, count: 1 })),
   )
-  with_data(ungraded_data, () => {
+  with_data(layout_4, () => {
     start([])
     expect ridge.send_graded(0, 0, 12, _ => u8(weight)) == answer
   })
