@@ -14,6 +14,7 @@ import /share/survey { Survey }
 import /share/transfer { Transfer }
 import /share/weights { Form }
 import /share/wire { BlockCount, Request }
+import /src/radio/channel { Channel }
 import /src/radio/link { Link }
 
 const crew_count = 20
@@ -46,8 +47,9 @@ fn Load.each_transfer(
   _ = tasks.map_index(crew_count, crew => {
     :ok(socket) = Udp.connect("127.0.0.1", port) else panic("the server can't be reached")
     form: Form = if crew % 2 == 0 { :plain } else { :graded }
-    var radio = Link { socket, noise: 0.0, rng: random.new(crew), wait: 20s, form }
-    contents = radio.rng.bytes((Int(@blocks) - 1) * block.payload_size)
+    channel = Channel { noise: 0.0, rng: random.new(crew), form }
+    var radio = Link { socket, wait: 20s, channel }
+    contents = radio.channel.rng.bytes((Int(@blocks) - 1) * block.payload_size)
     for number in 0..@files {
       file = Survey { name: "plot-{number}.csv", contents: copy contents }
       work(edit radio, Transfer(u16(crew), file))

@@ -1,30 +1,19 @@
 // A radio's side of the protocol, which is to send whatever the server last asked for.
 import error
 import net
-import random
 import tasks
-import /share/forest { Chance, Noise }
 import /share/transfer { Transfer }
-import /share/weights { Form }
 import /share/wire { Answer, CrewId, Reply, Request }
+import ./channel { Channel }
+import ./progress { Progress }
+import ./report { Report }
 
-// The radio gives up after this many requests in a row that get it no further.
-const max_stalls = 60
-
-pub data Link {
-  socket: net.Socket,
-  noise: Noise,
-  rng: random.Rng,
-  wait: Duration,
-  form: Form = :plain,  // how the gateway passes requests on
-  fades: Chance = 0.0,  // the chance that a packet's parity is lost
-}
-
-pub type Report { packets: Int = 0, slices: Int = 0, starts: List<Int> = [], block: u16? = none }
+// `wait` is how long the radio waits for each reply.
+pub data Link { socket: net.Socket, wait: Duration, channel: Channel }
 
 pub fn Link.upload(edit self, sent: Transfer) -> Report {
   // Every tag that it sends, and so every reply that it acts on, is marked as its own crew's.
-  claim before Link.exchange(_, asked, _) { asked.tag / 256 == sent.key.crew % 256 }
+  claim before Link.exchange(_, asked) { asked.tag / 256 == sent.key.crew % 256 }
   claim never uses Udp except [Link.exchange]
 
   // It reports success only after a reply with that mark has said that the file has arrived.
@@ -36,23 +25,17 @@ pub fn Link.upload(edit self, sent: Transfer) -> Report {
     }
   }
 
-  var request = Request { tag: tag_for(sent.key.crew, 0), upload: sent.key }, report = Report {}
-  var latest: Answer? = none, stalls = 0, was_parity_lost = false
-  while stalls < max_stalls {
+  // The first request has no parity, so it asks what to send.
+  var request = Request { tag: first_tag(sent.key.crew), upload: sent.key }
+  var progress = Progress.new(), report = Report.new()
+  while not progress.has_stopped() {
     invariant request.upload == sent.key and request.tag / 256 == sent.key.crew % 256
 
+    answer = @exchange(request)
     report.count(request)
+    progress.note(answer, @channel.lost_block)
 
-    // With no fades nothing is drawn, so a seed flips the bits that it always has.
-    if request.parity is not none { was_parity_lost = @fades > 0.0 and @rng.chance(@fades) }
-    answer = @exchange(request, was_parity_lost)
-
-    // The server asks for new slices after a fade, though the block is no nearer to decoding.
-    is_in_fade = was_parity_lost and answer is some(:send(number, _)) and number == report.block
-    stalls = if answer is none or answer == latest or is_in_fade { stalls + 1 } else { 0 }
-    latest = answer else latest
-
-    request.tag = tag_for(sent.key.crew, report.packets)
+    request.tag = next_tag(request.tag)
     request.parity = match answer {
       // If only the reply was lost, the parity needn't be sent again. So ask first.
       none => none
@@ -66,20 +49,21 @@ pub fn Link.upload(edit self, sent: Transfer) -> Report {
   fail error.other("nothing is getting through, so try again later to resume")
 }
 
-// A reply doesn't name its crew, and radios may hear each other's. So the tag has a byte for that.
-fn tag_for(crew: CrewId, earlier_requests: Int) -> u16 {
-  crew % 256 * 256 + u8.wrap(earlier_requests)
-}
+// A reply doesn't name its crew, and radios may hear each other's. So a tag's first byte is the
+// crew's, and its second counts the requests.
+fn first_tag(crew: CrewId) -> u16 { crew % 256 * 256 }
+
+fn next_tag(tag: u16) -> u16 { tag / 256 * 256 + (tag % 256 + 1) % 256 }
 
 // Returns none if no reply to this request could be read in time.
-pub fn Link.exchange(edit self, request: Request, loses_parity: Bool = false) -> Answer? {
+pub fn Link.exchange(edit self, request: Request) -> Answer? {
   claim if result is some(answer) {
     any Reply.decode(_) returned some(reply) {
       reply.tag == request.tag and reply.digest == request.upload.digest and reply.answer == answer
     }
   }
 
-  datagram = @as_heard(request, loses_parity)
+  datagram = @channel.carry_request(request)
   _ = Udp.write(@socket, datagram)
   tasks.limit_waits(@wait, () => {
     loop {
@@ -90,39 +74,8 @@ pub fn Link.exchange(edit self, request: Request, loses_parity: Bool = false) ->
         :timed_out | :closed | :canceled | :malformed => return none
       }
 
-      reply = Reply.decode(forest.garble(bytes, @noise, edit @rng)) else continue
+      reply = Reply.decode(@channel.carry_reply(bytes)) else continue
       if reply.tag == request.tag and reply.digest == request.upload.digest { return reply.answer }
     }
   })
-}
-
-// Returns the datagram that reaches the server.
-fn Link.as_heard(edit self, request: Request, loses_parity: Bool) -> List<u8> {
-  var heard = match @form {
-    :plain => forest.garble(request.encode(), @noise, edit @rng)
-    :graded => forest.garble_and_grade(request.encode(), @noise, edit @rng)
-  }
-
-  if loses_parity and request.parity is some(parity) {
-    lost = forest.fade(parity.slices.bits.size, @form, edit @rng)
-    heard.truncate(heard.size - lost.size)
-    heard.append(lost)
-  }
-
-  heard
-}
-
-fn Report.count(edit self, request: Request) {
-  @packets += 1
-  parity = request.parity else return
-  @slices += parity.slices.run.count
-  if @block != parity.block { @starts.push(parity.slices.run.count) }
-  @block = parity.block
-}
-
-pub fn Report.summary(self) -> Text {
-  [first, ..] = @starts else return "the server already had it"
-  blocks = @starts.size.with_noun("block", "blocks")
-  starts = "starting with {first} at first and {@starts[@starts.size - 1]} by the end"
-  "{blocks} in {@packets} packets and {@slices} slices, {starts}"
 }

@@ -10,6 +10,7 @@ import /share/forest { Chance, Noise }
 import /share/survey { Survey }
 import /share/transfer { Transfer }
 import /share/wire { CrewId }
+import ./channel { Channel }
 import ./link { Link }
 
 // Uploads a survey file as a crew's radio does.
@@ -38,15 +39,14 @@ fn main() {
   :ok(socket) = Udp.connect(options.to.host, options.to.port)
     else fail error.other("the server can't be reached")
 
-  var radio = Link {
-    socket,
+  channel = Channel {
     noise: options.noise,
     rng: random.new(options.seed),
-    wait: options.wait,
     form: if options.graded { :graded } else { :plain },
     fades: options.fades,
   }
 
+  var radio = Link { socket, wait: options.wait, channel }
   report = radio.upload(Transfer(options.crew, file))
   Console.print("{file.name} was received: {report.summary()}")
 }
