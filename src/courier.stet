@@ -22,7 +22,9 @@ pub fn run(folder: Path) {
 fn run_round(folder: Path, end: MonotonicTime) {
   var tried = Set<UploadKey>()
   while Clock.monotonic() < end and not tasks.is_canceled() {
-    seen = database.state().received_count()
+    // This count tells when a file has arrived, even if its wake came during a delivery. The
+    // outbox's size wouldn't, since it's unchanged if one file leaves and another comes.
+    received = database.state().received_count()
     for key in database.state().waiting.all().keys() {
       if not tasks.yield_now() { return }
       if not tried.add(key) { continue }
@@ -34,7 +36,7 @@ fn run_round(folder: Path, end: MonotonicTime) {
     }
 
     time_left = end - Clock.monotonic()
-    _ = file_received.wait_until(time_left, () => database.state().received_count() != seen)
+    _ = file_received.wait_until(time_left, () => database.state().received_count() != received)
   }
 }
 

@@ -42,6 +42,9 @@ pub fn State.piece(self, key: UploadKey, number: Size) -> List<u8> {
   size = min(piece_size, label.size - number * piece_size)
   first_block = u16(start / block.payload_size)
   end_block = u16((start + size).ceil_div(block.payload_size))
+
+  // The blocks up to this piece's last are the beginning of the packed file. A Label's type allows
+  // any size, so the `if` leaves out those that no file has, whose blocks a u16 couldn't count.
   prove if label.size <= survey.max_size {
     payloads(self, key, end_block)
       == payloads(self, key, u16(label.filled_blocks()))[..379 * Int(end_block)]

@@ -510,4 +510,5 @@ fn State.remove_blocks(edit self, key: UploadKey, count: u16) {
   for number in 0..count { @blocks.remove((key, number)) }
 }
 
+// How many files have ever been received. It never falls, since receipts are kept for good.
 pub fn State.received_count(self) -> Size { @receipts.size() }

@@ -186,6 +186,8 @@ spec fn decode_with(state: State, key: UploadKey, heard: Slices) -> List<u8> {
   decode_together(state.receptions.row(key), heard)
 }
 
+// Only claims call this, so it never runs either. It's an ordinary function so that the prover can
+// take it as one call. As a `spec fn` it says the same, but State.answer takes far longer to prove.
 fn decode_together(earlier: Reception?, heard: Slices) -> List<u8> {
   var all = earlier?.votes else Votes.new(block.size)
   all.add(heard.run, heard.form, heard.bits)
