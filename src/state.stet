@@ -1,5 +1,5 @@
 // What the server has saved, and how each request changes it.
-part outbox, terms, upgrade/whole_files
+part outbox, promises, terms, upgrade/whole_files
 
 import server/rules
 import server/saved_state
@@ -74,7 +74,8 @@ pub State is saved_state.Stored {
   }
 }
 
-// Takes in a request, and returns what the radio should do next.
+// Takes in a request, and returns what the radio should do next. promises.stet spells out its
+// claims.
 pub fn State.answer(edit self, request: Request, now: Moment, least_start: StartCount) -> Answer {
   // It keeps the rules for every change.
   claim if is_valid(old self) { is_valid(self) }
@@ -86,211 +87,36 @@ pub fn State.answer(edit self, request: Request, now: Moment, least_start: Start
     }
   }
 
-  // A file is turned away only for its size, or because it's new and there's no place for it.
-  claim if result is :refused(:too_large) {
-    request.upload.block_count > 11_068 and identical(self, old self)
-  }
+  // Rule 1: checksums.
+  claim if is_valid(old self) { accepts_by_checksum(self, old self, request, result) }
+  claim goes_on_in_order(self, old self, request, result)
 
-  claim if result is :refused(:no_room) {
-    needs_place(old self, request.upload) and identical(self, old self)
-  }
+  // Rule 2: parity.
+  claim keeps_parity(self, old self, request, result)
+  claim if is_valid(old self) { needs_parity_to_change(self, old self, request, result) }
+  claim spares_other_uploads(self, old self, request, now)
+  claim if is_valid(old self) { notes_when_heard(self, old self, request, now) }
 
-  // The reply names the block that the upload has reached.
-  claim if result is :send(number, _) { number == wanted_block(self, request.upload) }
+  // Rule 3: starts.
+  claim asks_for_start(self, request, result, least_start)
+  claim if is_valid(old self) { learns_from_own_blocks(self, old self, request, result) }
+  claim rises_only_after_failure(self, old self, request, result, least_start)
+  claim never_rises_on_streak(self, old self, least_start)
+  claim if is_valid(old self) { stays_within_first_try(self, old self, request, result) }
+  claim falls_only_to_first_try(self, old self, request, result, least_start)
 
-  // Without parity for that block, a request changes nothing, and is asked for it.
-  claim if is_valid(old self) and wanted_parity(old self, request) is none {
-    identical(self, old self)
-      and (result is :send(_, _)) == is_admitted(old self, request.upload, result)
-  }
+  // Rule 4: a little more.
+  claim asks_for_little_more(self, request, result, least_start)
+  claim if is_valid(old self) { asks_for_next_slices(self, old self, request, result) }
+  claim if is_valid(old self) { notes_fades(self, old self, request, result) }
 
-  // Parity for that block is decoded with all that came before. The upload moves on exactly when
-  // the bytes pass their checksum, and those bytes are the block that's saved.
-  claim if is_valid(old self)
-      and is_admitted(old self, request.upload, result)
-      and wanted_parity(old self, request) is some(heard) {
-    key = request.upload
-    number = wanted_block(old self, key)
-    decoded = decode_with(old self, key, heard)
-    if not checksum.passes(decoded) {
-      result is :send(asked, _) and asked == number and has_added(self, old self, key, heard)
-    } else if number + 1 < key.block_count {
-      result is :send(asked, _)
-        and asked == number + 1
-        and @blocks.row((key, number))?.bytes == decoded
-    } else {
-      result is :received | :refused(:damaged | :bad_file)
-    }
-  }
+  // Rule 5: the right file.
+  claim if is_valid(old self) { ends_by_digest(self, old self, request, result) }
+  claim turns_away_fairly(self, old self, request, result)
 
-  // The last block ends an upload. If all of its blocks together are a file with the digest that
-  // the radio gave, that file goes in the outbox. Otherwise it's refused.
-  claim if is_valid(old self)
-      and is_admitted(old self, request.upload, result)
-      and result is not :send(_, _) {
-    wanted_parity(old self, request) is some(heard)
-      and has_finished(
-        self,
-        request.upload,
-        result,
-        accepted_bytes(old self, request.upload)
-          + decode_with(old self, request.upload, heard)[..379],
-      )
-  }
-
-  // A radio is told that its file has arrived exactly when the file has a receipt.
-  claim (result is :received) == (@receipts.row(request.upload) is not none)
-
-  // No request takes a file out of the outbox.
+  // Rule 6: no lost file.
+  claim answers_by_receipt(self, request, result)
   claim if is_valid(old self) { keeps_outbox(self, old self) }
-
-  // An upload's silence is counted from when it began, or from its latest parity.
-  claim if @uploads.row(request.upload) is some(upload) and is_valid(old self) {
-    if not has_begun(old self, request.upload) or wanted_parity(old self, request) is not none {
-      upload.last_heard == now
-    }
-  }
-
-  // A block that hasn't been tried is asked for with the crew's start.
-  claim if result is :send(_, run) and @receptions.row(request.upload) is none {
-    run.first == 0 and run.count == start_slices(self, request.upload.crew, least_start)
-  }
-
-  // Moving on to the next block leaves nothing of the last one's attempts.
-  claim if result is :send(number, _)
-      and number > 0
-      and not is_wanted(old self, request.upload, number) {
-    @receptions.row(request.upload) is none
-  }
-
-  // A block that's asked for again is asked for the slices that follow those that came in turn,
-  // including any in this request. That count is saved for the next request to go on from.
-  claim if result is :send(number, run)
-      and is_valid(old self)
-      and number == wanted_block(old self, request.upload) {
-    in_turn = match wanted_parity(old self, request) {
-      some(heard) => slices_in_turn_with(old self, request.upload, heard)
-      none => slices_in_turn(old self, request.upload)
-    }
-
-    run.first == in_turn % 24 and slices_in_turn(self, request.upload) == in_turn
-  }
-
-  // A block that has failed is asked for one more slice, or for up to an eighth more, and always
-  // for less than the eight that are its own size. After a fade, it's asked for the rest of its
-  // crew's start or of the least start, if that's more.
-  claim if result is :send(_, run) and @receptions.row(request.upload) is some(failed) {
-    start = max(start_slices(self, request.upload.crew, least_start), least_start)
-    rest = start - failed.slices_taken()
-    run.count < 8
-      and (run.count == 1
-        or 8 * run.count <= failed.slices_in_turn
-        or (failed.had_faded_packet and run.count <= rest))
-      and (not failed.had_faded_packet or run.count >= min(rest, 7))
-  }
-
-  // A block is marked as faded by a faded packet of its own, which adds nothing to what it took.
-  claim if result is :send(number, _)
-      and is_valid(old self)
-      and number == wanted_block(old self, request.upload)
-      and wanted_parity(old self, request) is some(heard) {
-    key = request.upload
-    if weights.has_faded(heard.form, heard.bits) {
-      had_faded_packet(self, key) and slices_taken(self, key) == slices_taken(old self, key)
-    } else {
-      had_faded_packet(self, key) == had_faded_packet(old self, key)
-    }
-  }
-
-  // A crew's start rises only as a block of its own is accepted, which had failed before.
-  claim every crew: CrewId {
-    if start_slices(self, crew, least_start) > start_slices(old self, crew, least_start) {
-      crew == request.upload.crew
-        and (old self).receptions.row(request.upload) is not none
-        and wanted_parity(old self, request) is some(heard)
-        and checksum.passes(decode_with(old self, request.upload, heard))
-    }
-  }
-
-  // A start falls by more than one only as a block of the crew's own decodes from a single packet,
-  // and never below what that packet held.
-  claim every crew: CrewId {
-    if start_slices(self, crew, least_start) < start_slices(old self, crew, least_start) - 1 {
-      crew == request.upload.crew
-        and attempt_count(old self, request.upload) == 0
-        and wanted_parity(old self, request) is some(heard)
-        and checksum.passes(decode_with(old self, request.upload, heard))
-        and start_slices(self, crew, least_start) >= heard.run.count
-    }
-  }
-
-  // What's saved of a crew changes only as a block of its own is accepted, and then says whether
-  // that was on the first try. So a least start leaves nothing behind until then.
-  claim every crew: CrewId {
-    if is_valid(old self) {
-      if crew == request.upload.crew and accepts_block(old self, request, result) {
-        is_on_streak(self, crew) == (attempt_count(old self, request.upload) == 0)
-      } else {
-        identical(@starts.row(crew), (old self).starts.row(crew))
-      }
-    }
-  }
-
-  // Whatever the least start was and now is, a crew isn't told to start with more while its blocks
-  // go on decoding on the first try.
-  claim every crew: CrewId {
-    every earlier: StartCount {
-      if is_on_streak(old self, crew) and is_on_streak(self, crew) {
-        start_slices(self, crew, least_start) <= start_slices(old self, crew, earlier)
-      }
-    }
-  }
-
-  // Whatever a crew was asked for, once its packet decodes on the first try it isn't told to start
-  // with more than that packet held, or 9. That goes for this reply, and under any later option.
-  claim if is_valid(old self)
-      and accepts_block(old self, request, result)
-      and attempt_count(old self, request.upload) == 0
-      and wanted_parity(old self, request) is some(heard) {
-    most = max(heard.run.count, 9)
-    (result is not :send(_, _) or (result is :send(_, run) and run.count <= most))
-      and every later: StartCount { start_slices(self, request.upload.crew, later) <= most }
-  }
-
-  // Learning brings a start down below the least start, or further below it, only as a block of the
-  // crew's own decodes from a single packet, and never below what that packet held.
-  claim every crew: CrewId {
-    start = start_slices(self, crew, least_start)
-    if start < min(start_slices(old self, crew, least_start), least_start) {
-      crew == request.upload.crew
-        and attempt_count(old self, request.upload) == 0
-        and wanted_parity(old self, request) is some(heard)
-        and checksum.passes(decode_with(old self, request.upload, heard))
-        and start >= heard.run.count
-    }
-  }
-
-  // While the server goes on asking for a block, it keeps the parity that it had, and adds the new.
-  claim if result is :send(number, _) and is_wanted(old self, request.upload, number) {
-    if request.parity is some(parity) and parity.block == number {
-      has_added(self, old self, request.upload, parity.slices)
-    } else {
-      identical(@receptions.row(request.upload), (old self).receptions.row(request.upload))
-    }
-  }
-
-  // For as long as an upload goes on, its accepted blocks stay as they are.
-  claim if result is :send(_, _) { keeps_blocks(self, old self, request.upload) }
-
-  // No request touches another upload's parity or blocks, unless that upload was abandoned and its
-  // place is needed.
-  claim every other: UploadKey {
-    if other != request.upload and not is_untouched(self, old self, other) {
-      is_abandoned(old self, other, now)
-        and needs_place(old self, request.upload)
-        and is_forgotten(self, old self, other)
-    }
-  }
 
   key = request.upload
   if @receipts.has(key) { return :received }
@@ -370,7 +196,7 @@ fn State.attempt(edit self, key: UploadKey, heard: Slices) -> Block? {
   claim if result is some(accepted) { accepted.bytes == decode_with(old self, key, heard) }
   claim attempt_count(self, key) == attempt_count(old self, key) + 1
   claim slices_in_turn(self, key) == slices_in_turn_with(old self, key, heard)
-  claim if (old @receptions).row(key) is none { slices_taken(self, key) <= heard.run.count }
+  claim if is_untried(old self, key) { slices_taken(self, key) <= heard.run.count }
   claim if weights.has_faded(heard.form, heard.bits)
       and (result is none or attempt_count(old self, key) > 0) {
     had_faded_packet(self, key) and slices_taken(self, key) == slices_taken(old self, key)
@@ -395,7 +221,7 @@ fn State.accept(edit self, key: UploadKey, take decoded: Block, least_start: Sta
     receptions: @receptions,
   })
 
-  claim leaves_others(self, old self, key) and @receptions.row(key) is none
+  claim leaves_others(self, old self, key) and is_untried(self, key)
   claim @blocks.differs_only_at(old @blocks, (key, wanted_block(old self, key)))
   claim (old @uploads).row(key) is some(was)
     and @uploads.row(key) is some(upload)

@@ -55,17 +55,24 @@ spec fn is_admitted(before: State, key: UploadKey, answer: Answer) -> Bool {
     or (before.receipts.row(key) is none and answer is not :refused(:too_large | :no_room))
 }
 
-// The request's slices, if they're for the first block that hasn't been accepted.
+// The request's slices, if they're for the wanted block.
 spec fn wanted_parity(state: State, request: Request) -> Slices? {
   parity = try request.parity
   if parity.block == wanted_block(state, request.upload) { parity.slices } else { none }
 }
 
-// The request's slices are for the wanted block, and with them it passes its checksum.
-spec fn accepts_block(before: State, request: Request, answer: Answer) -> Bool {
+// The request is that crew's, its slices are for the wanted block, and with them it passes its
+// checksum.
+spec fn accepts_block_of(crew: CrewId, before: State, request: Request, answer: Answer) -> Bool {
   heard = wanted_parity(before, request) else return false
-  is_admitted(before, request.upload, answer)
+  crew == request.upload.crew
+    and is_admitted(before, request.upload, answer)
     and checksum.passes(decode_with(before, request.upload, heard))
+}
+
+// The answer asks for the block that was already wanted.
+spec fn asks_again(before: State, key: UploadKey, answer: Answer) -> Bool {
+  answer is :send(number, _) and number == wanted_block(before, key)
 }
 
 // ## What a change does to an upload
@@ -133,6 +140,9 @@ pub spec fn bears_out(after: State, before: State, request: Request, answer: Ans
 
 // ## Parity and starts
 
+// Nothing has been heard of the wanted block.
+spec fn is_untried(state: State, key: UploadKey) -> Bool { state.receptions.row(key) is none }
+
 spec fn attempt_count(state: State, key: UploadKey) -> Int {
   state.receptions.row(key)?.attempts else 0
 }
@@ -165,10 +175,6 @@ spec fn is_on_streak(state: State, crew: CrewId) -> Bool {
 spec fn start_slices(state: State, crew: CrewId, least: StartCount) -> Int {
   saved = state.starts.row(crew)?.slices else 12
   if is_on_streak(state, crew) { saved } else { max(saved, least) }
-}
-
-spec fn is_wanted(state: State, key: UploadKey, number: u16) -> Bool {
-  state.uploads.row(key) is some(upload) and upload.wanted_block == number
 }
 
 spec fn is_abandoned(state: State, key: UploadKey, now: Moment) -> Bool {
@@ -251,10 +257,6 @@ pub spec fn keeps_waiting(after: State, before: State, key: UploadKey) -> Bool {
   before.waiting.row(key) is none
     or (identical(after.waiting.row(key), before.waiting.row(key))
       and has_same_blocks(after, before, key))
-}
-
-pub spec fn keeps_outbox(after: State, before: State) -> Bool {
-  every key: UploadKey { keeps_waiting(after, before, key) }
 }
 
 // A receipt is written only as a file with its digest enters the outbox. From then on the receipt
