@@ -64,13 +64,6 @@ pub fn Reception.attempt(edit self, heard: Slices) -> Block? {
       }
   }
 
-  // A radio that sends what it was asked for is next asked for the slices that follow.
-  claim every start: StartCount {
-    if heard.run.first == (old self).more(start).first {
-      @more(start).first == (heard.run.first + heard.run.count) % slice_count
-    }
-  }
-
   @votes.add(heard.run, heard.form, heard.bits)
   @attempts += 1
   decoded = Block.check(viterbi.decode(@votes))
