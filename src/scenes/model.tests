@@ -40,7 +40,7 @@ fn Sender.sample(self) -> Sample { Sample(@crew, Survey { ..plot.file, name: @fi
 
 // A packet is graded if it has a heaviest weight.
 data Packet { sender: Sender, is_last_block: Bool, run: Run, is_noisy: Bool, heaviest: Weight? }
-type Step = offer(Sender) | send(Packet) | lose_power
+type Step = ask(Sender) | send(Packet) | lose_power
 type Steps = List<Step> where it.size <= 24
 
 fn Packet.as_heard(self, edit rng: random.Rng) -> Parity {
@@ -75,7 +75,7 @@ test "uploads that are mixed with each other and with power failures agree with 
     var models = Sender.all.map(_ => Model {}), rng = random.new(1)
     for step in steps {
       match step {
-        :offer(sender) => models[Int(sender)].compare(sender, none)
+        :ask(sender) => models[Int(sender)].compare(sender, none)
         :send(packet) =>
           models[Int(packet.sender)].compare(packet.sender, packet.as_heard(edit rng))
         :lose_power => lose_power_and_restart()

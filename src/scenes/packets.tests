@@ -7,7 +7,7 @@ import ./helpers { answer_to, exchange, graded, plot, ridge, saved_rows, with_se
 
 with scenarios
 
-test "an offer is told what to send, and the upload begins with its first parity" {
+test "a radio that asks is told what to send, and the upload begins with its first parity" {
   with_server(() => {
     expect plot.ask() == :send(0, Run { first: 0, count: 12 })
     expect plot.request(none, tag: 2) == :send(0, Run { first: 0, count: 12 })
@@ -59,8 +59,8 @@ test "a header with a field that's out of range gets no reply, though its checks
 
 test "a graded packet is answered, unless its size is wrong or its header says nothing" {
   with_server(() => {
-    offer = graded(Request { tag: 1, upload: ridge.transfer.key }.encode())
-    expect offer.size == 288 and answer_to(offer) == :send(0, Run { first: 0, count: 12 })
+    question = graded(Request { tag: 1, upload: ridge.transfer.key }.encode())
+    expect question.size == 288 and answer_to(question) == :send(0, Run { first: 0, count: 12 })
 
     (header, parity) = ridge.packet(0, 0, 12)
     packet = graded(header + parity)

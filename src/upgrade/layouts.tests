@@ -51,7 +51,7 @@ test "the first version's waiting files are delivered once, however they were pa
   })
 }
 
-test "padded files that a later version left behind are delivered once" {
+test "padded files that were left in the old outbox are delivered once" {
   with_data(layout_1_reopened, () => {
     start([])
     expect odd_csv.is_delivered() and two_csv.is_delivered() and not ff_csv.is_delivered()
@@ -127,7 +127,7 @@ test "any file that the first version could acknowledge is delivered as sent" (s
 const old_csv =
   Sample(7, Survey { name: "old.csv", contents: List.filled_by(30_000, i => u8.wrap(i / 7)) })
 
-test "an earlier version's waiting file is delivered, and its half-heard block is finished" {
+test "layout 2's waiting file is delivered, and its half-heard block is finished" {
   with_data(layout_2, () => {
     start([])
     expect old_csv.is_delivered()
@@ -140,7 +140,7 @@ test "an earlier version's waiting file is delivered, and its half-heard block i
   })
 }
 
-test "whatever fails in the first start on an earlier version's data, its file is delivered" {
+test "whatever fails in the first run on layout 2, its file is delivered" {
   with_data(layout_2, () => {
     simulate(() => {
       start([])
@@ -157,7 +157,7 @@ test "whatever fails in the first start on an earlier version's data, its file i
 
 // ## Layout 4, in which bits have no weights
 
-test "a bit that an earlier version saved weighs the same as a plain one" {
+test "a bit that was saved in layout 4 weighs the same as a plain one" {
   with_data(layout_4, () => {
     start([])
     expect ridge.send(0, 0, 12) == :send(0, Run { first: 12, count: 1 })
@@ -168,7 +168,7 @@ test "a bit that an earlier version saved weighs the same as a plain one" {
   })
 }
 
-test "a bit that an earlier version saved is outvoted by one of weight 5, and not by one of 3" {
+test "a bit that was saved in layout 4 is outvoted by one of weight 5, and not by one of 3" {
   (weight, answer) = each(
     (5, Answer.send(1, Run { first: 0, count: 12 })),
     (3, Answer.send(0, Run { first: 12, count: 1 })),
